@@ -1,0 +1,25 @@
+# Notes
+
+## Open questions
+1. **Does missing core count toward the waste limit?** Here it does, though it never lowers a
+   grade. Otherwise a stretch could bridge any gap, as if the gap were ore. Nobody knows where in a
+   rich sample its core was lost, so that loss is added to the runs both above and below it. A
+   limit of 0 therefore outlines only fully recovered ore.
+2. **Is the minimum length drilled length or core in hand?** Here it's core that was recovered and
+   assayed, which is the stricter reading.
+3. **What is an assay worth where the recovery table says nothing?** Here it has no weight, since
+   its sampled length is unknown. Those depths are shown as unlogged, and not as lost.
+4. **Should a recovery above 100%, or a grade such as `<0.01` or `-99`, be accepted?** Here the
+   file is refused, with the line. Guessing could turn a percentage into full recovery, or a code
+   for "no sample" into a grade.
+
+## Rules that must always hold
+1. A blend weights each grade by the length of core that was sampled.
+2. Missing core is never treated as zero or as ore. It doesn't move a grade or add to a stretch's
+   sampled length, and depths with no sample have no grade.
+3. Every outlined stretch meets the grade, the minimum length and the waste limit.
+4. No core is in two stretches, and no ore is left out that another choice of stretches could have
+   included.
+5. Splitting intervals preserves their total length to the centimeter, both drilled and recovered.
+6. The scale changes only the picture, and never a stretch or the blend between the cursors.
+7. A table is read exactly as it's written, or refused with its line.
