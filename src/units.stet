@@ -1,0 +1,31 @@
+// Depths, lengths and grades. They're whole centimeters and whole parts per million, so that sums
+// and comparisons are exact. People read and write them as meters and percent.
+
+// 20 km, in centimeters. No hole has been drilled that deep, so a larger number is a mistake.
+pub const max_depth = 2_000_000
+
+// Pure copper, in parts per million.
+pub const max_grade = 1_000_000
+
+pub type Depth = Int where 0 <= it <= max_depth
+pub type Length = Int where 0 <= it <= max_depth
+pub type Grade = Int where 0 <= it <= max_grade
+
+type Meters = Decimal(2)
+type Percent = Decimal(4)
+type ShownPercent = Decimal(3)
+
+// The parts per million in the last digit of a grade on the screen.
+pub const shown_grade_step = 10
+
+pub const meters_format = "meters from 0 to 20000, with at most 2 decimals"
+pub const percent_format = "a percentage from 0 to 100, with at most 4 decimals"
+
+pub fn parse_meters(text: Str) -> Length? { Length.of((try Meters.read(text)).units) }
+
+pub fn parse_percent(text: Str) -> Grade? { Grade.of((try Percent.read(text)).units) }
+
+pub fn meters(centimeters: Int) -> Text { Meters.units(centimeters).text() }
+
+// Rounds down, so that rock just under a grade never seems to reach it.
+pub fn percent(grade: Grade) -> Text { ShownPercent.units(grade / shown_grade_step).text() }
