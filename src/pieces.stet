@@ -23,6 +23,12 @@ pub spec fn covers(pieces: [Piece], span: Span) -> Bool {
     and every i in 1..pieces.size { pieces[i - 1].span.bottom == pieces[i].span.top }
 }
 
+pub spec fn in_order(pieces: [Piece]) -> Bool {
+  every i in 0..pieces.size {
+    every j in i + 1..pieces.size { pieces[i].span.bottom <= pieces[j].span.top }
+  }
+}
+
 // The piece has the grade of any assay that it touches, and no grade otherwise.
 spec fn has_its_grade(piece: Piece, assays: [Interval<Grade>]) -> Bool {
   (piece.grade is none or any assay in assays { assay.span.overlap(piece.span) > 0 })
@@ -92,6 +98,7 @@ pub fn align(span: Span, assays: Table<Grade>, runs: Table<Length>) -> List<Piec
   // Splitting keeps the drilled length and the recovered length, to the centimeter.
   claim covers(result, span) and result.sum(piece => piece.span.length()) == span.length()
   claim result.sum(piece => piece.core else 0) == runs.intervals.sum(run => run.value else 0)
+  claim in_order(result)
   claim every piece in result {
     has_its_grade(piece, assays.intervals) and has_its_core(piece, runs.intervals)
   }
@@ -102,6 +109,7 @@ pub fn align(span: Span, assays: Table<Grade>, runs: Table<Length>) -> List<Piec
     invariant pieces.sum(piece => piece.span.length()) == top - span.top
     invariant pieces.sum(piece => piece.core else 0)
       == runs.intervals.sum(run => recovered_above(run, top))
+    invariant in_order(pieces) and every piece in pieces { piece.span.bottom <= top }
     invariant every piece in pieces {
       has_its_grade(piece, assays.intervals) and has_its_core(piece, runs.intervals)
     }

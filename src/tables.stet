@@ -43,3 +43,8 @@ pub fn Table.boundary_below<T>(self, depth: Depth) -> Depth? {
   next = try @intervals.get(@first_below(depth))
   if next.span.top > depth { next.span.top } else { next.span.bottom }
 }
+
+// Returns the span from the first interval to the last, or none if there are none.
+pub fn Table.extent<T>(self) -> Span? {
+  Span { top: (try @intervals.first()).span.top, bottom: (try @intervals.last()).span.bottom }
+}
