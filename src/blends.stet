@@ -23,7 +23,7 @@ pub fn Blend.grade(self) -> Grade? {
   Grade.of(@copper.floor_div(@sampled)) else panic("a mean of grades is a grade")
 }
 
-spec fn sampled_in(piece: Piece, span: Span) -> Int {
+pub spec fn sampled_in(piece: Piece, span: Span) -> Int {
   if piece.grade is not none and piece.core is some(core) {
     piece.span.core_in(core, span)
   } else {
@@ -31,7 +31,7 @@ spec fn sampled_in(piece: Piece, span: Span) -> Int {
   }
 }
 
-spec fn copper_in(piece: Piece, span: Span) -> Int {
+pub spec fn copper_in(piece: Piece, span: Span) -> Int {
   if piece.grade is some(grade) { grade * sampled_in(piece, span) } else { 0 }
 }
 
