@@ -1,0 +1,143 @@
+// Reads the three CSV files, each of which may cover several holes.
+import csv
+import ./holes { Hole }
+import ./pieces
+import ./spans { Span }
+import ./tables { Interval, Table }
+import ./units { Depth, Grade, Length, meters }
+
+// Why a file was refused.
+pub data Problem { message: Text }
+
+// A file's table for each hole. A file with no hole column has one hole, whose name is empty.
+pub type Sheet<T> { by_hole: Map<Text, Table<T>> }
+
+data Row<T> { line: Size, interval: Interval<T> }
+
+pub fn read_rocks(text: Str) -> Sheet<Text> { read_sheet(text, "rock", (cell, _) => Text(cell)) }
+
+pub fn read_grades(text: Str) -> Sheet<Grade> {
+  read_sheet(text, "cu", (cell, _) => {
+    units.parse_percent(cell) else fail misfit("cu", cell, "blank, or {units.percent_format}")
+  })
+}
+
+pub fn read_recovery(text: Str) -> Sheet<Length> {
+  read_sheet(text, "recovered", (cell, span) => {
+    core = read_meters("recovered", cell)
+    if not pieces.is_possible(Interval { span, value: core }) {
+      fail Problem {
+        message: "{meters(core)} m was recovered from a run of only {meters(span.length())} m",
+      }
+    }
+
+    core
+  })
+}
+
+// Returns every hole that any file names, in the order that they first appear.
+pub fn holes_of(rocks: Sheet<Text>, grades: Sheet<Grade>, recovery: Sheet<Length>) -> List<Hole> {
+  names = Set.of(rocks.by_hole.keys() + grades.by_hole.keys() + recovery.by_hole.keys())
+  if names.is_empty() {
+    fail Problem { message: "none of the three files has any rows" }
+  }
+
+  if names.size > 1 and names.has("") {
+    fail Problem { message: "either all three files need a hole column, or none may have one" }
+  }
+
+  names.map(
+    name => Hole.new(name, rocks.table_for(name), grades.table_for(name), recovery.table_for(name))
+  )
+}
+
+fn Sheet.table_for<T: Copy>(self, hole: Str) -> Table<T> { @by_hole.get(hole) else Table.new<T>() }
+
+// `read_value` is given each cell of `column` that isn't blank, and its row's span.
+fn read_sheet<T: Owned + Copy>(
+  text: Str,
+  column: Str,
+  read_value: fn(Str, Span) -> T fails Problem,
+) -> Sheet<T> {
+  rows = read_rows(text, column, read_value) catch csv.ParseError(e) {
+    fail Problem { message: "line {e.line}: {e.kind.message()}" }
+  }
+
+  var by_hole = Map<Text, Table<T>>()
+  for hole, hole_rows in rows { by_hole[hole] = table_of(hole_rows) }
+  Sheet { by_hole }
+}
+
+fn read_rows<T: Owned + Copy>(
+  text: Str,
+  column: Str,
+  read_value: fn(Str, Span) -> T fails Problem,
+) -> Map<Text, List<Row<T>>> {
+  var reader = csv.named_reader(text, csv.guess_separator(text))
+  reader.rename_columns(name => name.trim().lower_ascii())
+  for name in ["from", "to", column] {
+    if not reader.names.has(name) {
+      fail Problem { message: "the header has no {name} column (it needs from, to and {column})" }
+    }
+  }
+
+  var rows = Map<Text, List<Row<T>>>()
+  while reader.next() {
+    // A spreadsheet saves an empty row as its separators.
+    if reader.row.all(cell => cell.is_blank()) { continue }
+    {
+      hole = read_hole(reader)
+      span = read_span(reader)
+      cell = cell_of(reader, column)
+      value: T? = if cell.is_empty() { none } else { read_value(cell, span) }
+      rows.get_or_insert(hole, [])
+        .push(Row { line: reader.line, interval: Interval { span, value } })
+    } catch problem {
+      fail Problem { message: "line {reader.line}: {problem.message}" }
+    }
+  }
+
+  rows
+}
+
+fn cell_of(reader: csv.Reader, column: Str) -> Str {
+  (reader.get(column) else panic("the header was checked")).trim()
+}
+
+fn read_hole(reader: csv.Reader) -> Str {
+  name = reader.get("hole") else return ""
+  if name.is_blank() { fail Problem { message: "the hole has no name" } }
+  name.trim()
+}
+
+fn read_span(reader: csv.Reader) -> Span {
+  top = read_meters("from", cell_of(reader, "from"))
+  bottom = read_meters("to", cell_of(reader, "to"))
+  if bottom <= top {
+    fail Problem { message: "to ({meters(bottom)}) isn't deeper than from ({meters(top)})" }
+  }
+
+  Span { top, bottom }
+}
+
+fn read_meters(column: Str, cell: Str) -> Depth {
+  units.parse_meters(cell) else fail misfit(column, cell, units.meters_format)
+}
+
+fn misfit(column: Str, cell: Str, expected: Str) -> Problem {
+  Problem { message: "{column} is \"{cell}\", but has to be {expected}" }
+}
+
+fn table_of<T: Owned + Copy>(rows: [Row<T>]) -> Table<T> {
+  sorted = rows.sorted_by(row => row.interval.span.top)
+  var built = Table.new<T>()
+  for at, row in sorted {
+    if not built.add(row.interval) {
+      fail Problem {
+        message: "line {row.line}: its depths overlap those on line {sorted[at - 1].line}",
+      }
+    }
+  }
+
+  built
+}
