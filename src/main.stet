@@ -1,23 +1,50 @@
-// striplog
+// striplog ROCKS GRADES RECOVERY
 //
-// Shows drill core as strips on the terminal until the user quits.
+// Loads the three tables, and shows them as strips on the terminal until the user quits.
 import cli
 import io
 import screen_io { ScreenIo }
+import system
 import terminal
 import extra/term_ui as ui
+import ./app { App }
+import ./holes { Hole }
+import ./sheets { Problem, Sheet }
 import ./view
 
-// Lines up rock types, copper grades and lost core by depth.
-data Options is cli.Cli {}
+// Lines up rock types, copper grades and lost core by depth, and outlines the stretches that are
+// worth testing. Press ? in the viewer for its keys.
+data Options {
+  rocks: cli.File,     // a CSV file with the columns from, to and rock
+  grades: cli.File,    // one with from, to and cu, in percent
+  recovery: cli.File,  // one with from, to and recovered, in meters
+}
+
+Options is cli.Cli { rocks as "ROCKS", grades as "GRADES", recovery as "RECOVERY" }
 
 // How long the program has to finish after a signal such as SIGTERM.
 const time_to_stop = 5s
 
+fn load<T: Owned>(file: cli.File, read: fn(Str) -> Sheet<T> fails Problem) -> Sheet<T> {
+  text = io.read_text(file.path()) catch e { fail Problem { message: "{e.unquoted()}" } }
+  read(text) catch problem { fail Problem { message: "{file.text()}: {problem.message}" } }
+}
+
+fn load_holes(options: Options) -> List<Hole> {
+  rocks = load(options.rocks, sheets.read_rocks)
+  grades = load(options.grades, sheets.read_grades)
+  recovery = load(options.recovery, sheets.read_recovery)
+  sheets.holes_of(rocks, grades, recovery)
+}
+
 // Takes over the terminal, runs the view until it ends, and then puts the terminal back.
-fn run_on_screen() -> ui.Ending {
+fn run_on_screen(edit app: App) -> ui.Ending {
+  // With the mouse left to the terminal, a blend can be selected and copied.
+  options = ui.Options { uses_mouse: false, uses_alt: false }
   (ending, received) = terminal.full_screen(time_to_stop, screen => with ScreenIo = screen.io() {
-    ui.run_without_undo((edit provider) => with ui.View = edit provider { view.show() })
+    ui.run(edit app, options, (edit draft, edit provider) => with ui.View = edit provider {
+      view.show(edit draft)
+    })
   })
 
   // If a signal stopped the program, it exits by that signal once main has returned.
@@ -26,8 +53,15 @@ fn run_on_screen() -> ui.Ending {
 }
 
 fn main() -> u8 {
-  _ = cli.read<Options>("striplog") catch e { return cli.report(e) }
-  ending = run_on_screen() catch e { return io.report(1, "striplog: can't use the terminal: {e}") }
+  options = cli.read<Options>("striplog") catch e { return cli.report(e) }
+  holes = load_holes(options) catch problem {
+    return io.report(1, "striplog: {system.unquoted_line(problem.message)}")
+  }
+
+  var app = App.new(holes)
+  ending = run_on_screen(edit app) catch e {
+    return io.report(1, "striplog: can't use the terminal: {e}")
+  }
 
   match ending {
     :quit => 0

@@ -1,9 +1,18 @@
 // These tests run the real main on a fake terminal. Time is simulated, so waiting takes no time.
 import sockets { FakeSignals }
-import system { FakeEnv, FakeLog, FakeStdin, FakeStdout }
+import system { FakeDisk, FakeEnv, FakeLog, FakeStdin, FakeStdout }
 import unix { FakeTerminal }
 
-with Env = FakeEnv.new(),
+fn disk_with_tables() -> FakeDisk {
+  var disk = FakeDisk.new()
+  disk.files["rocks.csv"] = copy "from,to,rock\n0,12,Skarn\n".bytes
+  disk.files["grades.csv"] = copy "from,to,cu\n0,4,0.1\n4,12,1.5\n".bytes
+  disk.files["recovery.csv"] = copy "from,to,recovered\n0,6,6\n6,12,5.4\n".bytes
+  disk
+}
+
+with Env = FakeEnv { vars: Map(), arguments: ["rocks.csv", "grades.csv", "recovery.csv"] },
+  Fs, Disk = disk_with_tables(),
   Log = FakeLog.new(),
   Signals = FakeSignals.new(),
   Stdin = FakeStdin { input: [], stays_open: true },
@@ -15,7 +24,7 @@ test "q quits, and the terminal is put back" {
   run_as_written()
   Stdin.after(2s, "q")
   expect main() == 0 and Terminal.mode is :normal
-  expect Stdout.out.contains("Drill")
+  expect Stdout.out.contains("0.00–12.00 m")
 }
 
 test "Ctrl-C isn't a success" {
@@ -34,4 +43,17 @@ test "the terminal is put back after SIGTERM" {
 test "it says so if there's no terminal" {
   Terminal.attached = false
   expect main() == 1 and Log.lines.any(line => line.contains("can't use the terminal"))
+}
+
+test "a bad table is named with its line, before the screen opens" {
+  run_as_written()
+  Fs.files["grades.csv"] = copy "from,to,cu\n0,4,0.1\n3,12,1.5\n".bytes
+  expect main() == 1 and Stdout.out.is_empty()
+  expect Log.lines == ["striplog: grades.csv: line 3: its depths overlap those on line 2"]
+}
+
+test "a file that's missing is named" {
+  run_as_written()
+  _ = Fs.files.swap_remove("recovery.csv")
+  expect main() == 1 and Log.lines == ["striplog: recovery.csv: no such file or folder"]
 }

@@ -2,6 +2,7 @@
 //
 // Keep this to starting, a key or two and quitting. Test whole screens with a ui.Session.
 import exec
+import io
 import net
 import settings
 import tasks
@@ -25,11 +26,14 @@ fn main() {
     input_permit: exec.any_input(),
   }
 
-  // To pass arguments, write "{program} ARG" in place of `program`.
-  :started(child) = exec.start(program, options) else panic("it didn't start")
+  io.save("rocks.csv", "from,to,rock\n0,12,Skarn\n")
+  io.save("grades.csv", "from,to,cu\n0,4,0.1\n4,12,1.5\n")
+  io.save("recovery.csv", "from,to,recovered\n0,6,6\n6,12,5.4\n")
+  :started(child) =
+    exec.start("{program} rocks.csv grades.csv recovery.csv", options) else panic("it didn't start")
   terminal = Exec.stream(child, :input) else panic("it has no terminal")
   var screen = tui.Pane.new(80, 24, 0)
-  wait_for(terminal, edit screen, "Drill Core Strip Log")
+  wait_for(terminal, edit screen, "0.00–12.00 m")
   terminal.add("q".bytes)
 
   // Read to the end, since it can't end while the terminal's buffer is full.
