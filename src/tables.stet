@@ -44,6 +44,12 @@ pub fn Table.boundary_below<T>(self, depth: Depth) -> Depth? {
   if next.span.top > depth { next.span.top } else { next.span.bottom }
 }
 
+// Returns the nearest depth above this one where an interval begins or ends.
+pub fn Table.boundary_above<T>(self, depth: Depth) -> Depth? {
+  above = try @intervals[..@intervals.partition_point(interval => interval.span.top < depth)].last()
+  if above.span.bottom < depth { above.span.bottom } else { above.span.top }
+}
+
 // Returns the span from the first interval to the last, or none if there are none.
 pub fn Table.extent<T>(self) -> Span? {
   Span { top: (try @intervals.first()).span.top, bottom: (try @intervals.last()).span.bottom }

@@ -2,18 +2,57 @@
 import extra/term_ui as ui
 import extra/tui { Style }
 import ./app { App }
+import ./strips
+import ./summary
 import ./units { meters }
+
+const min_columns = 80
+const min_rows = 16
+
+// The rows that the strips' bands can't use: the title, the headings and the summary.
+const other_rows = 2 + summary.rows
 
 // This runs again after every key.
 pub fn show(edit app: App) {
-  title_line(app)
+  ui.with_size((columns, rows) => {
+    if columns < min_columns or rows < min_rows {
+      return ui.text(
+        "The strip log needs {min_columns} columns and {min_rows} rows. Enlarge the terminal, or press q."
+      )
+    }
+
+    app.follow_cursor(rows - other_rows)
+    title_line(app)
+    ui.canvas((edit frame) => strips.draw(edit frame, app))
+    summary.show(app)
+    handle_keys(edit app)
+  })
+
   if ui.is_pressed(:char('q')) { ui.quit() }
 }
 
 fn title_line(app: App) {
   hole = app.hole()
   name = if hole.name.is_empty() { "Drill core" } else { hole.name }
-  ui.label("{name}  {meters(hole.span.top)}–{meters(hole.span.bottom)} m", style: Style {
+  depths = "{meters(hole.span.top)}–{meters(hole.span.bottom)} m"
+  ui.label("{name}  {depths}  1 row = {meters(app.viewport.scale())} m", style: Style {
     bold: true,
   })
+}
+
+fn handle_keys(edit app: App) {
+  if ui.is_pressed(:up) or ui.is_pressed(:char('k')) { app.move_rows(:up, 1) }
+  if ui.is_pressed(:down) or ui.is_pressed(:char('j')) { app.move_rows(:down, 1) }
+  if ui.is_pressed(:page_up) { app.move_rows(:up, app.viewport.rows) }
+  if ui.is_pressed(:page_down) { app.move_rows(:down, app.viewport.rows) }
+  if ui.is_pressed(:left) { app.move_to_boundary(:up) }
+  if ui.is_pressed(:right) { app.move_to_boundary(:down) }
+  if ui.is_pressed(:home) { app.move_to_end(:up) }
+  if ui.is_pressed(:end) { app.move_to_end(:down) }
+  if ui.is_pressed(:tab) or ui.is_pressed(:char(' ')) { app.switch_cursor() }
+
+  if ui.is_pressed(:char('+')) or ui.is_pressed(:char('=')) { app.zoom_in() }
+  if ui.is_pressed(:char('-')) { app.zoom_out() }
+  if ui.is_pressed(:char('f')) { app.fit_hole() }
+  if ui.is_pressed(:char('z')) { app.fit_cursors() }
 }

@@ -1,0 +1,47 @@
+// The lines below the strips, which give the blend between the cursors.
+import extra/term_ui as ui
+import extra/tui { Run, Style }
+import ./app { App }
+import ./spans { Span }
+import ./units { meters, percent }
+
+pub const rows = 4
+
+pub fn show(app: App) {
+  span = app.cursors.span()
+  blend = app.hole().blend(span)
+  grade = if blend.grade() is some(known) { "{percent(known)}% Cu" } else { "no grade" }
+
+  ui.separator()
+  ui.styled_text(
+    runs: [
+      Run { text: "A {meters(app.cursors.a)}", style: Style { reverse: app.cursors.active is :a } },
+      Run { text: " to " },
+      Run { text: "B {meters(app.cursors.b)}", style: Style { reverse: app.cursors.active is :b } },
+      Run { text: "  {meters(span.length())} m blends to " },
+      Run { text: grade, style: Style { bold: true } },
+    ],
+    wraps: false,
+  )
+  ui.label(length_list([
+    ("sampled", blend.sampled),
+    ("lost", blend.lost),
+    ("not assayed", blend.unassayed),
+    ("unlogged", blend.unlogged),
+  ]))
+  ui.label(rock_list(app, span))
+}
+
+fn rock_list(app: App, span: Span) -> Text {
+  rocks = app.hole().rocks_in(span)
+  unknown = span.length() - rocks.sum(entry => entry.length)
+  length_list(rocks.map(entry => (entry.rock[..], entry.length)) + [("rock not logged", unknown)])
+}
+
+// Leaves out the lengths that are zero.
+fn length_list(lengths: [(Str, Int)]) -> Text {
+  lengths
+    .filter(((_, length)) => length > 0)
+    .map(((name, length)) => "{meters(length)} m {name}")
+    .join(", ")
+}

@@ -1,0 +1,123 @@
+// A Session runs the view with no terminal.
+import ./sheets
+
+const sample_rocks: Str = embed "../sample/rocks.csv"
+const sample_grades: Str = embed "../sample/grades.csv"
+const sample_recovery: Str = embed "../sample/recovery.csv"
+
+fn app_of(rocks: Str, grades: Str, recovery: Str) -> App {
+  holes = sheets.holes_of(
+    sheets.read_rocks(rocks),
+    sheets.read_grades(grades),
+    sheets.read_recovery(recovery),
+  )
+  App.new(holes)
+}
+
+fn sample_app() -> App { app_of(sample_rocks, sample_grades, sample_recovery) }
+
+// Twelve meters that have each kind of missing core.
+fn small_app() -> App {
+  app_of(
+    "from,to,rock\n0,2.3,Tuff\n2.3,8,Skarn\n9,12,Quartz monzonite porphyry\n",
+    "from,to,cu\n0,2,0\n2,4,1\n4,5,0.2\n5,7,2\n7,8,3\n9.5,11,0.4\n11,12,9\n",
+    "from,to,recovered\n0,3,3\n3,5,2\n5,7,1\n7,8,0\n8,11,3\n",
+  )
+}
+
+// Returns the text on the screen after these keys are typed.
+fn screen_after(take app: App, keys: Str, size: (Int, Int) = (80, 24)) -> Text {
+  var state = app, session = ui.Session.new(size)
+  session.send_keys(keys, uses_alt: false)
+  session.render((edit provider) => with ui.View = edit provider { show(edit state) }).text()
+}
+
+// Returns the strips' row for this depth, from the depth onward, with one space between its parts.
+fn row_at(screen: Str, depth: Str) -> Text {
+  line = screen.lines().first_where(each => after_cursors(each).starts_with("{depth} "))
+    else panic("no row for {depth} in {screen}")
+  after_cursors(line)
+}
+
+fn after_cursors(line: Str) -> Text {
+  var rest = ""
+  for char in line.char_list().last_items(max(line.char_count() - 2, 0)) { rest.push_char(char) }
+  rest.words().list().join(" ")
+}
+
+const up = "\x1b[A"
+const down = "\x1b[B"
+const right = "\x1b[C"
+const left = "\x1b[D"
+const home = "\x1b[H"
+const page_down = "\x1b[6~"
+
+test "the strips line up by depth" {
+  screen = screen_after(small_app(), "")
+  expect screen.contains("0.00–12.00 m") and screen.contains("1 row = 1.00 m")
+  expect row_at(screen, "2.00").starts_with("2.00 ~~~~.. Skarn + ")
+  expect row_at(screen, "5.00").starts_with("5.00 ~~~~~~ ███ ")
+  expect row_at(screen, "9.00").starts_with("9.00 ^^^^^^ Quartz monzo… 0.400*██")
+  expect row_at(screen, "12.00") == "12.00 end of hole"
+}
+
+test "missing core is told apart from a grade of zero" {
+  screen = screen_after(small_app(), "")
+  expect row_at(screen, "0.00").starts_with("0.00 ...... Tuff 0.000")
+  expect row_at(screen, "7.00") == "7.00 ~~~~~~ ██████ – no core"
+  expect row_at(screen, "8.00") == "8.00 not logged – no assay"
+  expect row_at(screen, "11.00") == "11.00 ^^^^^^ ?????? – unlogged"
+}
+
+test "a coarse row blends its samples, and still shows a centimeter of loss" {
+  app = app_of(
+    "from,to,rock\n0,1000,Tuff",
+    "from,to,cu\n0,10,4\n10,40,0",
+    "from,to,recovered\n0,40,40\n40,900,860\n900,1000,99.99",
+  )
+  screen = screen_after(app, "")
+  expect screen.contains("1 row = 100.00 m") and row_at(screen, "0.00").contains(" 1.000*")
+  expect row_at(screen, "900.00") == "900.00 ...... ▏ – no assay"
+}
+
+test "the sample opens on all of its first hole" {
+  screen = screen_after(sample_app(), "")
+  expect screen.starts_with("DH-01") and row_at(screen, "240.00") == "240.00 end of hole"
+}
+
+test "a small terminal is told what's needed" {
+  expect screen_after(small_app(), "", each((79, 24), (80, 15))).contains("needs 80 columns")
+}
+
+test "the cursors start around the whole hole, and every centimeter is listed" {
+  screen = screen_after(small_app(), "")
+  expect screen.contains("A 0.00 to B 12.00  12.00 m blends to 0.640% Cu")
+  expect screen.contains("7.50 m sampled, 2.00 m lost, 1.50 m not assayed, 1.00 m unlogged")
+  expect screen.contains(
+    "5.70 m Skarn, 3.00 m Quartz monzonite porphyry, 2.30 m Tuff, 1.00 m rock not"
+  )
+}
+
+test "each cursor moves by rows and by boundaries, and they may cross" {
+  expect screen_after(small_app(), "{right}{right}\t{up.repeat(8)}")
+    .contains("A 2.30 to B 4.00  1.70 m blends to 1.000% Cu")
+  expect screen_after(small_app(), "{down.repeat(7)} {left}{home}jjj")
+    .contains("A 7.00 to B 3.00  4.00 m blends to 1.066% Cu")
+}
+
+test "cursors around lost core have no grade" {
+  screen = screen_after(small_app(), "{down.repeat(7)}\t{up.repeat(4)}")
+  expect screen.contains("1.00 m blends to no grade") and screen.contains("\n1.00 m lost\n")
+}
+
+test "zooming changes the scale, and not the blend" {
+  screen = screen_after(small_app(), "jj" + each("+", "++++++++", "+-", "---", "z", "+++f"))
+  expect screen.contains("A 2.00 to B 12.00  10.00 m blends to 0.872% Cu")
+}
+
+test "the strips scroll to follow the cursor" {
+  screen = screen_after(small_app(), "+++\t")
+  expect screen.contains("1 row = 0.10 m") and row_at(screen, "12.00") == "12.00 end of hole"
+  expect screen.contains("\n↑ ") and screen.contains("\n B   12.00")
+  expect screen_after(small_app(), "+++{page_down}").contains("\nA↓ ")
+}
