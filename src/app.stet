@@ -1,6 +1,8 @@
 // What the user is looking at, and what they can do to it. This module draws nothing.
 import ./cursors { Cursors, Direction }
 import ./holes { Hole }
+import ./search { find_stretches }
+import ./stretches { Criteria, Stretch }
 import ./units { Grade }
 import ./viewport { Viewport }
 
@@ -9,16 +11,24 @@ pub type App {
   holes: Frozen<List<Hole>>,
   hole_index: Size = 0,
   rock_numbers: Frozen<Map<Text, Size>>,
+  pub readonly criteria: Criteria,
+  found: Frozen<List<Stretch>>,
   pub readonly viewport: Viewport,
   pub readonly cursors: Cursors,
   pub readonly full_bar: Grade,  // the grade that fills the copper strip
 }
+  claim @hole_index < @holes.value.size
 
-pub fn App.new(take holes: List<Hole>) -> App {
+  // The outlines are never left over from another hole or from earlier criteria.
+  claim every stretch in @found.value { stretch.meets(@holes.value[@hole_index], @criteria) }
+
+pub fn App.new(take holes: List<Hole>, criteria: Criteria) -> App {
   require holes.size > 0
 
   App {
     rock_numbers: Frozen.of(number_rocks(holes)),
+    criteria,
+    found: Frozen.of(find_stretches(holes[0], criteria)),
     viewport: Viewport.new(holes[0].span),
     cursors: Cursors.around(holes[0].span),
     full_bar: full_bar_for(holes[0]),
@@ -47,6 +57,13 @@ fn full_bar_for(hole: Hole) -> Grade {
 
 pub fn App.hole(self) -> read Hole { @holes.value[@hole_index] }
 
+pub fn App.stretches(self) -> [Stretch] { @found.value }
+
+// Returns the position of the stretch that the cursors are exactly around.
+pub fn App.selected_stretch(self) -> Size? {
+  @stretches().find_where(stretch => stretch.span == @cursors.span())
+}
+
 // A rock type has the same number in every hole.
 pub fn App.rock_number(self, rock: Str) -> Size {
   @rock_numbers.value.get(rock) else panic("every rock type was numbered")
@@ -70,6 +87,24 @@ pub fn App.move_to_boundary(edit self, direction: Direction) {
 pub fn App.move_to_end(edit self, direction: Direction) {
   span = @hole().span
   @cursors.move_to(if direction is :up { span.top } else { span.bottom })
+}
+
+// Puts the cursors around the next stretch in that direction. After the last, it starts again.
+pub fn App.select_stretch(edit self, direction: Direction) {
+  count = @stretches().size
+  if count == 0 { return }
+
+  depth = @cursors.depth()
+  next = match (@selected_stretch(), direction) {
+    (some(selected), :up) => selected - 1
+    (some(selected), :down) => selected + 1
+    (none, :up) => @stretches().count(stretch => stretch.span.top < depth) - 1
+    (none, :down) => @stretches().count(stretch => stretch.span.bottom <= depth)
+  }
+
+  span = @stretches()[next.floor_mod(count)].span
+  @cursors = Cursors.around(span)
+  @viewport.center((span.top + span.bottom) / 2)
 }
 
 pub fn App.zoom_in(edit self) { @viewport.zoom_in(@cursors.depth()) }

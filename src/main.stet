@@ -10,14 +10,19 @@ import extra/term_ui as ui
 import ./app { App }
 import ./holes { Hole }
 import ./sheets { Problem, Sheet }
+import ./stretches { Criteria }
+import ./units { ChosenMeters, ChosenPercent }
 import ./view
 
 // Lines up rock types, copper grades and lost core by depth, and outlines the stretches that are
 // worth testing. Press ? in the viewer for its keys.
 data Options {
-  rocks: cli.File,     // a CSV file with the columns from, to and rock
-  grades: cli.File,    // one with from, to and cu, in percent
-  recovery: cli.File,  // one with from, to and recovered, in meters
+  rocks: cli.File,               // a CSV file with the columns from, to and rock
+  grades: cli.File,              // one with from, to and cu, in percent
+  recovery: cli.File,            // one with from, to and recovered, in meters
+  grade: ChosenPercent = 0.5,    // the lowest grade of a stretch, in percent copper
+  min_length: ChosenMeters = 6,  // the least sampled core in a stretch, in meters
+  max_waste: ChosenMeters = 3,   // the longest run of poor or missing core in it, in meters
 }
 
 Options is cli.Cli { rocks as "ROCKS", grades as "GRADES", recovery as "RECOVERY" }
@@ -58,7 +63,13 @@ fn main() -> u8 {
     return io.report(1, "striplog: {system.unquoted_line(problem.message)}")
   }
 
-  var app = App.new(holes)
+  criteria = Criteria {
+    grade: units.grade_of(options.grade),
+    min_length: options.min_length.units,
+    max_waste: options.max_waste.units,
+  }
+
+  var app = App.new(holes, criteria)
   ending = run_on_screen(edit app) catch e {
     return io.report(1, "striplog: can't use the terminal: {e}")
   }

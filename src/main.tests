@@ -57,3 +57,17 @@ test "a file that's missing is named" {
   _ = Fs.files.swap_remove("recovery.csv")
   expect main() == 1 and Log.lines == ["striplog: recovery.csv: no such file or folder"]
 }
+
+test "the criteria can be given as options" {
+  run_as_written()
+  Env.arguments += ["--grade", "1.5", "--min-length", "7.4", "--max-waste", "0.6"]
+  Stdin.after(1s, "q")
+  expect main() == 0 and Stdout.out.contains("#1 8.00 m 1.500%")
+  expect Stdout.out.contains("1 stretch with grade ≥ 1.500%, length ≥ 7.40 m, waste run ≤ 0.60 m")
+}
+
+test "a criterion that's out of range is refused" {
+  run_as_written()
+  Env.arguments.push(each("--grade=101", "--grade=0.0001", "--min-length=-1", "--max-waste=0.001"))
+  expect main() == 2
+}

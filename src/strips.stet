@@ -4,6 +4,7 @@ import ./app { App }
 import ./blends { Blend }
 import ./cursors { Cursor }
 import ./holes { RockLength }
+import ./outlines { Outline, outline_of }
 import ./spans { Span }
 import ./units { Depth, Grade, meters, percent }
 
@@ -11,9 +12,12 @@ const depth_width = 8
 const swatch_width = 6
 const lost_width = 6
 const grade_width = 7
-const label_width = 21
+const label_width = 22
 
 const muted = Style { dim: true }
+const ore = Style { color: :yellow }
+const poor = Style { color: :blue }
+const outlined = Style { color: :yellow, bold: true }
 const selected = Style { color: :green, bold: true }
 
 // The column where each part begins, and the widths that grow with the screen.
@@ -35,7 +39,7 @@ fn Layout.new(columns: Size) -> Layout {
   rock = swatch + swatch_width + 1
   rock_width = min(columns / 6, 28)
   lost = rock + rock_width + 1
-  grade = lost + lost_width + 1
+  grade = lost + lost_width + 2
   bar = grade + grade_width + 1
   Layout {
     depth,
@@ -80,6 +84,9 @@ pub fn draw(edit frame: Frame, app: App) {
     blend = app.hole().blend(span)
     draw_loss(edit frame, layout.lost, row, blend)
     draw_grade(edit frame, layout, row, blend, app)
+    if outline_of(app.stretches(), span, is_top_row: band == 0) is some(outline) {
+      draw_outline(edit frame, layout, row, outline)
+    }
   }
 }
 
@@ -91,6 +98,7 @@ fn draw_headings(edit frame: Frame, layout: Layout, full_bar: Grade) {
   frame.put(layout.grade, 0, "Cu %".pad_start(grade_width), style)
   axis_end = percent(full_bar).without_trailing_zeros()
   frame.put(layout.bar, 0, "0" + "{axis_end}%".pad_start(layout.bar_width - 1), style)
+  frame.put(layout.bar + layout.bar_width + 2, 0, "Stretch", style)
 }
 
 // A cursor that's off the screen leaves an arrow at that edge.
@@ -157,12 +165,18 @@ fn draw_grade(edit frame: Frame, layout: Layout, row: Int, blend: Blend, app: Ap
     return
   }
 
-  style = Style { color: :cyan }
+  style = if grade >= app.criteria.grade { ore } else { poor }
   mark = if blend.unassayed > 0 { "*" } else { "" }
   frame.put(layout.grade, row, percent(grade).pad_start(grade_width) + mark, Style {})
   eighths = (grade * layout.bar_width * 8).ceil_div(app.full_bar)
   drawn = if grade > app.full_bar { "█".repeat(layout.bar_width - 1) + "»" } else { bar(eighths) }
   frame.put(layout.bar, row, drawn, style)
+}
+
+fn draw_outline(edit frame: Frame, layout: Layout, row: Int, outline: Outline) {
+  frame.put(layout.grade - 1, row, outline.left, outlined)
+  labeled_side = tui.truncate("{outline.right} {outline.label}", label_width)
+  frame.put(layout.bar + layout.bar_width, row, labeled_side, outlined)
 }
 
 fn why_no_grade(blend: Blend) -> Str {

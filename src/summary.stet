@@ -20,6 +20,7 @@ pub fn show(app: App) {
       Run { text: "B {meters(app.cursors.b)}", style: Style { reverse: app.cursors.active is :b } },
       Run { text: "  {meters(span.length())} m blends to " },
       Run { text: grade, style: Style { bold: true } },
+      Run { text: stretch_note(app), style: Style { color: :yellow } },
     ],
     wraps: false,
   )
@@ -30,6 +31,11 @@ pub fn show(app: App) {
     ("unlogged", blend.unlogged),
   ]))
   ui.label(rock_list(app, span))
+}
+
+fn stretch_note(app: App) -> Text {
+  selected = app.selected_stretch() else return ""
+  "  #{selected + 1}, waste run {meters(app.stretches()[selected].longest_waste)} m"
 }
 
 fn rock_list(app: App, span: Span) -> Text {

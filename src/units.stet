@@ -11,12 +11,19 @@ pub type Depth = Int where 0 <= it <= max_depth
 pub type Length = Int where 0 <= it <= max_depth
 pub type Grade = Int where 0 <= it <= max_grade
 
-type Meters = Decimal(2)
+pub type Meters = Decimal(2)
 type Percent = Decimal(4)
-type ShownPercent = Decimal(3)
+pub type ShownPercent = Decimal(3)
 
 // The parts per million in the last digit of a grade on the screen.
 pub const shown_grade_step = 10
+
+// What the user may ask for. A chosen grade has no more decimals than the screen shows, so that a
+// grade that meets it never looks lower.
+pub type ChosenMeters = Meters where 0 <= it <= 20_000
+pub type ChosenPercent = ShownPercent where 0 <= it <= 100
+
+pub fn grade_of(chosen: ChosenPercent) -> Grade { chosen.units * shown_grade_step }
 
 pub const meters_format = "meters from 0 to 20000, with at most 2 decimals"
 pub const percent_format = "a percentage from 0 to 100, with at most 4 decimals"

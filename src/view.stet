@@ -4,13 +4,13 @@ import extra/tui { Style }
 import ./app { App }
 import ./strips
 import ./summary
-import ./units { meters }
+import ./units { meters, percent }
 
 const min_columns = 80
 const min_rows = 16
 
-// The rows that the strips' bands can't use: the title, the headings and the summary.
-const other_rows = 2 + summary.rows
+// The rows that the strips' bands can't use: the title, the criteria, the headings and the summary.
+const other_rows = 3 + summary.rows
 
 // This runs again after every key.
 pub fn show(edit app: App) {
@@ -23,6 +23,7 @@ pub fn show(edit app: App) {
 
     app.follow_cursor(rows - other_rows)
     title_line(app)
+    criteria_line(app)
     ui.canvas((edit frame) => strips.draw(edit frame, app))
     summary.show(app)
     handle_keys(edit app)
@@ -40,6 +41,14 @@ fn title_line(app: App) {
   })
 }
 
+fn criteria_line(app: App) {
+  count = app.stretches().size.with_noun("stretch", "stretches")
+  grade = "grade ≥ {percent(app.criteria.grade)}%"
+  length = "length ≥ {meters(app.criteria.min_length)} m"
+  waste = "waste run ≤ {meters(app.criteria.max_waste)} m"
+  ui.label("{count} with {grade}, {length}, {waste}", style: Style { color: :yellow })
+}
+
 fn handle_keys(edit app: App) {
   if ui.is_pressed(:up) or ui.is_pressed(:char('k')) { app.move_rows(:up, 1) }
   if ui.is_pressed(:down) or ui.is_pressed(:char('j')) { app.move_rows(:down, 1) }
@@ -50,6 +59,8 @@ fn handle_keys(edit app: App) {
   if ui.is_pressed(:home) { app.move_to_end(:up) }
   if ui.is_pressed(:end) { app.move_to_end(:down) }
   if ui.is_pressed(:tab) or ui.is_pressed(:char(' ')) { app.switch_cursor() }
+  if ui.is_pressed(:char('n')) { app.select_stretch(:down) }
+  if ui.is_pressed(:char('p')) { app.select_stretch(:up) }
 
   if ui.is_pressed(:char('+')) or ui.is_pressed(:char('=')) { app.zoom_in() }
   if ui.is_pressed(:char('-')) { app.zoom_out() }

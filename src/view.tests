@@ -1,5 +1,6 @@
 // A Session runs the view with no terminal.
 import ./sheets
+import ./stretches { Criteria }
 
 const sample_rocks: Str = embed "../sample/rocks.csv"
 const sample_grades: Str = embed "../sample/grades.csv"
@@ -11,7 +12,7 @@ fn app_of(rocks: Str, grades: Str, recovery: Str) -> App {
     sheets.read_grades(grades),
     sheets.read_recovery(recovery),
   )
-  App.new(holes)
+  App.new(holes, Criteria { grade: 5000, min_length: 600, max_waste: 300 })
 }
 
 fn sample_app() -> App { app_of(sample_rocks, sample_grades, sample_recovery) }
@@ -120,4 +121,23 @@ test "the strips scroll to follow the cursor" {
   expect screen.contains("1 row = 0.10 m") and row_at(screen, "12.00") == "12.00 end of hole"
   expect screen.contains("\n↑ ") and screen.contains("\n B   12.00")
   expect screen_after(small_app(), "+++{page_down}").contains("\nA↓ ")
+}
+
+test "a stretch is outlined over its own depths" {
+  screen = screen_after(sample_app(), "nnz")
+  expect screen.contains("5 stretches with grade ≥ 0.500%, length ≥ 6.00 m, waste run ≤ 3.00 m")
+  expect row_at(screen, "92.00").ends_with("┐ #2 12.00 m 0.576%")
+  expect row_at(screen, "94.00").ends_with("│") and row_at(screen, "103.00").ends_with("┘")
+  expect row_at(screen, "91.00").ends_with("▍") and row_at(screen, "104.00").ends_with("▊")
+}
+
+test "n and p put the cursors around each stretch in turn" {
+  first = "A 26.00 to B 48.00  22.00 m blends to 1.228% Cu  #1, waste run 0.46 m"
+  expect screen_after(sample_app(), each("n", "nnp", "nnnnnn", "ppppp", "jjjp")).contains(first)
+  expect screen_after(sample_app(), "jjjn").contains("A 92.00 to B 104.00")
+}
+
+test "n does nothing when there's no stretch" {
+  expect screen_after(small_app(), "n") == screen_after(small_app(), "")
+  expect screen_after(small_app(), "").contains("0 stretches")
 }
