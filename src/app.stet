@@ -1,5 +1,6 @@
 // What the user is looking at, and what they can do to it. This module draws nothing.
 import ./cursors { Cursors, Direction }
+import ./fields { Field }
 import ./holes { Hole }
 import ./search { find_stretches }
 import ./stretches { Criteria, Stretch }
@@ -114,3 +115,54 @@ pub fn App.zoom_out(edit self) { @viewport.zoom_out(@cursors.depth()) }
 pub fn App.fit_hole(edit self) { @viewport.fit_hole() }
 
 pub fn App.fit_cursors(edit self) { @viewport.fit_span(@cursors.span()) }
+
+pub fn App.value_of(self, field: Field) -> Int {
+  match field {
+    :cursor_a => @cursors.a
+    :cursor_b => @cursors.b
+    :grade => @criteria.grade
+    :min_length => @criteria.min_length
+    :max_waste => @criteria.max_waste
+  }
+}
+
+// Returns the lowest and the highest value that the field may have.
+pub fn App.range_of(self, field: Field) -> (Int, Int) {
+  match field {
+    :cursor_a | :cursor_b => (@hole().span.top, @hole().span.bottom)
+    :grade => (0, units.max_grade)
+    :min_length | :max_waste => (0, units.max_depth)
+  }
+}
+
+// The value has to be in the field's range.
+pub fn App.set(edit self, field: Field, value: Int) {
+  match field {
+    :cursor_a => @cursors = Cursors { ..@cursors, a: value, active: :a }
+    :cursor_b => @cursors = Cursors { ..@cursors, b: value, active: :b }
+    :grade => @set_criteria(Criteria { ..@criteria, grade: value })
+    :min_length => @set_criteria(Criteria { ..@criteria, min_length: value })
+    :max_waste => @set_criteria(Criteria { ..@criteria, max_waste: value })
+  }
+}
+
+fn App.set_criteria(edit self, criteria: Criteria) {
+  if criteria == @criteria { return }
+  @found = Frozen.of(find_stretches(@hole(), criteria))
+  @criteria = criteria
+}
+
+// Returns false, and changes nothing, unless the text is a value in the field's range.
+pub fn App.set_from_text(edit self, field: Field, text: Str) -> Bool {
+  value = field.parse(text) else return false
+  (lowest, highest) = @range_of(field)
+  if not lowest <= value <= highest { return false }
+  @set(field, value)
+  true
+}
+
+// Stepping stops at the ends of the field's range.
+pub fn App.step(edit self, field: Field, steps: Int) {
+  (lowest, highest) = @range_of(field)
+  @set(field, (@value_of(field) + steps * field.step).clamp(lowest, highest))
+}

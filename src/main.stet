@@ -12,7 +12,7 @@ import ./holes { Hole }
 import ./sheets { Problem, Sheet }
 import ./stretches { Criteria }
 import ./units { ChosenMeters, ChosenPercent }
-import ./view
+import ./view { Screen }
 
 // Lines up rock types, copper grades and lost core by depth, and outlines the stretches that are
 // worth testing. Press ? in the viewer for its keys.
@@ -43,12 +43,12 @@ fn load_holes(options: Options) -> List<Hole> {
 }
 
 // Takes over the terminal, runs the view until it ends, and then puts the terminal back.
-fn run_on_screen(edit app: App) -> ui.Ending {
+fn run_on_screen(edit state: Screen) -> ui.Ending {
   // With the mouse left to the terminal, a blend can be selected and copied.
   options = ui.Options { uses_mouse: false, uses_alt: false }
   (ending, received) = terminal.full_screen(time_to_stop, screen => with ScreenIo = screen.io() {
-    ui.run(edit app, options, (edit draft, edit provider) => with ui.View = edit provider {
-      view.show(edit draft)
+    ui.run(edit state, options, (edit draft, edit provider) => with ui.View = edit provider {
+      draft.show()
     })
   })
 
@@ -69,8 +69,8 @@ fn main() -> u8 {
     max_waste: options.max_waste.units,
   }
 
-  var app = App.new(holes, criteria)
-  ending = run_on_screen(edit app) catch e {
+  var state = Screen.new(App.new(holes, criteria))
+  ending = run_on_screen(edit state) catch e {
     return io.report(1, "striplog: can't use the terminal: {e}")
   }
 

@@ -2,6 +2,8 @@
 import extra/term_ui as ui
 import extra/tui { Style }
 import ./app { App }
+import ./fields { Field }
+import ./prompt { Prompt }
 import ./strips
 import ./summary
 import ./units { meters, percent }
@@ -9,11 +11,21 @@ import ./units { meters, percent }
 const min_columns = 80
 const min_rows = 16
 
-// The rows that the strips' bands can't use: the title, the criteria, the headings and the summary.
-const other_rows = 3 + summary.rows
+// The rows that the strips' bands can't use: the title, the criteria, the headings, the summary and
+// the bottom line.
+const other_rows = 4 + summary.rows
+
+const key_hints = "↑↓ move  Tab A/B  +- zoom  n p stretch  g l w criteria  q quit"
+
+// What has the keys.
+type Mode = browsing | prompting(Prompt)
+
+pub type Screen { app: App, mode: Mode = :browsing }
+
+pub fn Screen.new(take app: App) -> Screen { Screen { app } }
 
 // This runs again after every key.
-pub fn show(edit app: App) {
+pub fn Screen.show(edit self) {
   ui.with_size((columns, rows) => {
     if columns < min_columns or rows < min_rows {
       return ui.text(
@@ -21,15 +33,26 @@ pub fn show(edit app: App) {
       )
     }
 
-    app.follow_cursor(rows - other_rows)
-    title_line(app)
-    criteria_line(app)
-    ui.canvas((edit frame) => strips.draw(edit frame, app))
-    summary.show(app)
-    handle_keys(edit app)
+    @app.follow_cursor(rows - other_rows)
+    title_line(@app)
+    criteria_line(@app)
+    ui.canvas((edit frame) => strips.draw(edit frame, @app))
+    summary.show(@app)
+    match edit @mode {
+      :browsing => @browse()
+      :prompting(open) => if not open.show(edit @app) { @mode = :browsing }
+    }
   })
 
   if ui.is_pressed(:char('q')) { ui.quit() }
+}
+
+fn Screen.browse(edit self) {
+  ui.label(key_hints, style: Style { dim: true })
+  handle_keys(edit @app)
+  for field in Field.all {
+    if ui.is_pressed(:char(field.key)) { @mode = :prompting(Prompt.new(field, @app)) }
+  }
 }
 
 fn title_line(app: App) {

@@ -28,9 +28,9 @@ fn small_app() -> App {
 
 // Returns the text on the screen after these keys are typed.
 fn screen_after(take app: App, keys: Str, size: (Int, Int) = (80, 24)) -> Text {
-  var state = app, session = ui.Session.new(size)
+  var state = Screen.new(app), session = ui.Session.new(size)
   session.send_keys(keys, uses_alt: false)
-  session.render((edit provider) => with ui.View = edit provider { show(edit state) }).text()
+  session.render((edit provider) => with ui.View = edit provider { state.show() }).text()
 }
 
 // Returns the strips' row for this depth, from the depth onward, with one space between its parts.
@@ -140,4 +140,31 @@ test "n and p put the cursors around each stretch in turn" {
 test "n does nothing when there's no stretch" {
   expect screen_after(small_app(), "n") == screen_after(small_app(), "")
   expect screen_after(small_app(), "").contains("0 stretches")
+}
+
+test "a cursor can be typed, to the centimeter" {
+  screen = screen_after(small_app(), "a3.99\rb4.02 m\r")
+  expect screen.contains("A 3.99 to B 4.02  0.03 m blends to 0.466% Cu")
+  expect screen_after(small_app(), "b{up}{up}\r").contains("A 0.00 to B 11.98")
+}
+
+test "typing the criteria finds the stretches again" {
+  expect screen_after(small_app(), "l3\r").contains("#1 5.00 m 1.050%")
+  expect screen_after(small_app(), "l3\rw1.99\r").contains("0 stretches")
+  screen = screen_after(small_app(), "l1\rg1.5%\r")
+  expect screen.contains("1 stretch with grade ≥ 1.500%") and screen.contains("#1 2.00 m 2.000%")
+}
+
+test "the arrows show their effect at once, and Escape undoes it" {
+  stepped = "l{down.repeat(3)}"
+  expect screen_after(small_app(), stepped).contains("#1 5.00 m 1.050%")
+  expect screen_after(small_app(), "{stepped}\r") == screen_after(small_app(), "l3\r")
+  expect screen_after(small_app(), "{stepped}\x1b") == screen_after(small_app(), "")
+  expect screen_after(small_app(), "w{down.repeat(9)}").contains("waste run ≤ 0.00 m")
+}
+
+test "a value that's refused changes nothing, and the prompt stays open" {
+  screen = screen_after(small_app(), "a" + each("12.01", "-1", "1.005", "q") + "\r")
+  expect screen.contains("enter 0.00 m to 12.00 m") and screen.contains("A 0.00 to B 12.00")
+  expect screen_after(small_app(), "g0.0001\r").contains("enter 0.000% to 100.000%")
 }

@@ -1,0 +1,52 @@
+// The bottom line while a field is being changed.
+import extra/term_ui as ui
+import extra/tui { Style }
+import ./app { App }
+import ./fields { Field }
+
+// `original` is the value that Escape puts back.
+pub type Prompt { field: Field, original: Int, typed: Text = "", was_refused: Bool = false }
+
+pub fn Prompt.new(field: Field, app: App) -> Prompt {
+  Prompt { field, original: app.value_of(field) }
+}
+
+// Returns false once the user has closed it.
+pub fn Prompt.show(edit self, edit app: App) -> Bool {
+  var is_open = true
+  ui.row(gap: 1, () => {
+    ui.label("{@field.title} {@field.format(app.value_of(@field))} →", style: Style { bold: true })
+    if ui.text_input("value", edit @typed, width: :fixed(9)) {
+      @was_refused = not @typed.is_blank() and not app.set_from_text(@field, @typed)
+      is_open = @was_refused
+    }
+
+    @show_hint(app)
+  })
+
+  for (key, steps) in [(tui.Key.up, 1), (tui.Key.down, -1)] {
+    if ui.is_pressed(key) {
+      // A cursor moves the way that the arrow points, and up the hole is a smaller depth.
+      app.step(@field, if @field is :cursor_a | :cursor_b { -steps } else { steps })
+      (@typed, @was_refused) = ("", false)
+    }
+  }
+
+  if ui.is_pressed(:escape) {
+    app.set(@field, @original)
+    is_open = false
+  }
+
+  is_open
+}
+
+fn Prompt.show_hint(self, app: App) {
+  if not @was_refused {
+    return ui.label("type or ↑↓, Enter keeps, Esc undoes", style: Style { dim: true })
+  }
+
+  (lowest, highest) = app.range_of(@field)
+  ui.label("enter {@field.format(lowest)} to {@field.format(highest)}", style: Style {
+    color: :red,
+  })
+}
