@@ -10,7 +10,7 @@ import ./viewport { Viewport }
 // The state is copied at every key, so whatever grows with the data is frozen.
 pub type App {
   holes: Frozen<List<Hole>>,
-  hole_index: Size = 0,
+  pub readonly hole_index: Size = 0,
   rock_numbers: Frozen<Map<Text, Size>>,
   pub readonly criteria: Criteria,
   found: Frozen<List<Stretch>>,
@@ -26,14 +26,26 @@ pub type App {
 pub fn App.new(take holes: List<Hole>, criteria: Criteria) -> App {
   require holes.size > 0
 
+  rock_numbers = Frozen.of(number_rocks(holes))
+  App.open(Frozen.of(holes), 0, rock_numbers, criteria)
+}
+
+fn App.open(
+  holes: Frozen<List<Hole>>,
+  hole_index: Size,
+  rock_numbers: Frozen<Map<Text, Size>>,
+  criteria: Criteria,
+) -> App {
+  hole = holes.value[hole_index]
   App {
-    rock_numbers: Frozen.of(number_rocks(holes)),
+    holes,
+    hole_index,
+    rock_numbers,
     criteria,
-    found: Frozen.of(find_stretches(holes[0], criteria)),
-    viewport: Viewport.new(holes[0].span),
-    cursors: Cursors.around(holes[0].span),
-    full_bar: full_bar_for(holes[0]),
-    holes: Frozen.of(holes),
+    found: Frozen.of(find_stretches(hole, criteria)),
+    viewport: Viewport.new(hole.span),
+    cursors: Cursors.around(hole.span),
+    full_bar: full_bar_for(hole),
   }
 }
 
@@ -57,6 +69,16 @@ fn full_bar_for(hole: Hole) -> Grade {
 }
 
 pub fn App.hole(self) -> read Hole { @holes.value[@hole_index] }
+
+pub fn App.hole_count(self) -> Size { @holes.value.size }
+
+// Opens the hole that's this many places on, with the same criteria. After the last comes the
+// first.
+pub fn App.change_hole(edit self, places: Int) {
+  index = (@hole_index + places).floor_mod(@hole_count())
+  if index == @hole_index { return }
+  self = App.open(@holes, index, @rock_numbers, @criteria)
+}
 
 pub fn App.stretches(self) -> [Stretch] { @found.value }
 

@@ -15,7 +15,7 @@ const min_rows = 16
 // the bottom line.
 const other_rows = 4 + summary.rows
 
-const key_hints = "↑↓ move  Tab A/B  +- zoom  n p stretch  g l w criteria  q quit"
+const key_hints = "↑↓ move  Tab A/B  +- zoom  n p stretch  g l w criteria  [ ] hole  q quit"
 
 // What has the keys.
 type Mode = browsing | prompting(Prompt)
@@ -58,8 +58,9 @@ fn Screen.browse(edit self) {
 fn title_line(app: App) {
   hole = app.hole()
   name = if hole.name.is_empty() { "Drill core" } else { hole.name }
+  place = if app.hole_count() > 1 { " ({app.hole_index + 1} of {app.hole_count()})" } else { "" }
   depths = "{meters(hole.span.top)}–{meters(hole.span.bottom)} m"
-  ui.label("{name}  {depths}  1 row = {meters(app.viewport.scale())} m", style: Style {
+  ui.label("{name}{place}  {depths}  1 row = {meters(app.viewport.scale())} m", style: Style {
     bold: true,
   })
 }
@@ -84,6 +85,8 @@ fn handle_keys(edit app: App) {
   if ui.is_pressed(:tab) or ui.is_pressed(:char(' ')) { app.switch_cursor() }
   if ui.is_pressed(:char('n')) { app.select_stretch(:down) }
   if ui.is_pressed(:char('p')) { app.select_stretch(:up) }
+  if ui.is_pressed(:char(']')) { app.change_hole(1) }
+  if ui.is_pressed(:char('[')) { app.change_hole(-1) }
 
   if ui.is_pressed(:char('+')) or ui.is_pressed(:char('=')) { app.zoom_in() }
   if ui.is_pressed(:char('-')) { app.zoom_out() }

@@ -168,3 +168,14 @@ test "a value that's refused changes nothing, and the prompt stays open" {
   expect screen.contains("enter 0.00 m to 12.00 m") and screen.contains("A 0.00 to B 12.00")
   expect screen_after(small_app(), "g0.0001\r").contains("enter 0.000% to 100.000%")
 }
+
+test "another hole opens whole, with the same criteria" {
+  screen = screen_after(sample_app(), "g0.6\rn++" + each("]", "["))
+  expect screen.starts_with("DH-02 (2 of 2)  0.00–120.00 m  1 row = 10.00 m")
+  expect screen.contains("grade ≥ 0.600%") and screen.contains("A 0.00 to B 120.00")
+  expect screen_after(sample_app(), "]]") == screen_after(sample_app(), "")
+}
+
+test "with one hole, the hole keys change nothing" {
+  expect screen_after(small_app(), "jj+]") == screen_after(small_app(), "jj+")
+}
