@@ -3,6 +3,7 @@ import extra/term_ui as ui
 import extra/tui { Style }
 import ./app { App }
 import ./fields { Field }
+import ./help
 import ./prompt { Prompt }
 import ./strips
 import ./summary
@@ -15,10 +16,10 @@ const min_rows = 16
 // the bottom line.
 const other_rows = 4 + summary.rows
 
-const key_hints = "↑↓ move  Tab A/B  +- zoom  n p stretch  g l w criteria  [ ] hole  q quit"
+const key_hints = "↑↓ move  Tab A/B  +- zoom  n stretch  g l w criteria  [ ] hole  ? help  q quit"
 
 // What has the keys.
-type Mode = browsing | prompting(Prompt)
+type Mode = browsing | prompting(Prompt) | reading_help
 
 pub type Screen { app: App, mode: Mode = :browsing }
 
@@ -41,6 +42,10 @@ pub fn Screen.show(edit self) {
     match edit @mode {
       :browsing => @browse()
       :prompting(open) => if not open.show(edit @app) { @mode = :browsing }
+      :reading_help => {
+        ui.label("")
+        if not help.show() { @mode = :browsing }
+      }
     }
   })
 
@@ -50,6 +55,7 @@ pub fn Screen.show(edit self) {
 fn Screen.browse(edit self) {
   ui.label(key_hints, style: Style { dim: true })
   handle_keys(edit @app)
+  if ui.is_pressed(:char('?')) { @mode = :reading_help }
   for field in Field.all {
     if ui.is_pressed(:char(field.key)) { @mode = :prompting(Prompt.new(field, @app)) }
   }

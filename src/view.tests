@@ -1,4 +1,5 @@
 // A Session runs the view with no terminal.
+import random
 import ./sheets
 import ./stretches { Criteria }
 
@@ -178,4 +179,36 @@ test "another hole opens whole, with the same criteria" {
 
 test "with one hole, the hole keys change nothing" {
   expect screen_after(small_app(), "jj+]") == screen_after(small_app(), "jj+")
+}
+
+test "the help fits on the screen, and takes the keys until it's closed" {
+  screen = screen_after(small_app(), "?")
+  expect screen.contains("Page Down, Home, End)") and screen.contains("several that share a row")
+  expect screen_after(small_app(), "?jj" + each("?", "q", "\x1b")) == screen_after(small_app(), "")
+}
+
+test "whatever is pressed, at any size, the cursor stays in view and in the hole" {
+  var keys: List<Text> = [
+    up,
+    down,
+    left,
+    right,
+    home,
+    page_down,
+    "\x1b[F",
+    "\x1b[5~",
+    "\x1b",
+    "\r",
+    "\r",
+  ]
+  for key in "\t +-+fznp[]abglw?01.5".chars { keys.push("{key}") }
+  var rng = random.new(each(0..4)), session = ui.Session.new((80, 24))
+  var state = Screen.new(if rng.below(2) == 0 { sample_app() } else { small_app() })
+  for _ in 0..1500 {
+    if rng.below(20) == 0 { session.resize((80 + rng.below(60), 16 + rng.below(30))) }
+    session.send_keys(keys[rng.below(keys.size)], uses_alt: false)
+    _ = session.render((edit provider) => with ui.View = edit provider { state.show() })
+    expect state.app.hole().span.contains(state.app.cursors.span())
+    expect 0 <= state.app.viewport.row_of(state.app.cursors.depth()) < state.app.viewport.rows
+  }
 }
