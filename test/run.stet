@@ -33,7 +33,9 @@ fn main() {
     exec.start("{program} rocks.csv grades.csv recovery.csv", options) else panic("it didn't start")
   terminal = Exec.stream(child, :input) else panic("it has no terminal")
   var screen = tui.Pane.new(80, 24, 0)
-  wait_for(terminal, edit screen, "0.00–12.00 m")
+  wait_for(terminal, edit screen, "#1 8.00 m 1.500%")
+  terminal.add("n".bytes)
+  wait_for(terminal, edit screen, "7.40 m sampled, 0.60 m lost")
   terminal.add("q".bytes)
 
   // Read to the end, since it can't end while the terminal's buffer is full.

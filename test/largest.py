@@ -1,0 +1,55 @@
+#!/usr/bin/env python3
+"""Runs $PROGRAM on the largest hole: 20 km, with an assay for every centimeter."""
+import fcntl
+import os
+import pty
+import select
+import struct
+import subprocess
+import termios
+import time
+
+DEPTH = 2_000_000
+
+
+def write_table(name, column, step, value_at):
+    with open(name, "w") as file:
+        file.write(f"from,to,{column}\n")
+        for top in range(0, DEPTH, step):
+            file.write(f"{top / 100:.2f},{(top + step) / 100:.2f},{value_at(top)}\n")
+
+
+# Each 10 cm has 9 cm at 1% and then 1 cm at 0%, so the whole hole is one stretch at 0.9%.
+write_table("rocks.csv", "rock", 25, lambda top: f"Rock {top % 7}")
+write_table("grades.csv", "cu", 1, lambda top: 0 if top % 10 == 9 else 1)
+write_table("recovery.csv", "recovered", 100, lambda top: 1)
+
+keyboard, terminal = pty.openpty()
+fcntl.ioctl(terminal, termios.TIOCSWINSZ, struct.pack("4H", 24, 100, 0, 0))
+command = [os.environ["PROGRAM"], "rocks.csv", "grades.csv", "recovery.csv"]
+program = subprocess.Popen(command, stdin=terminal, stdout=terminal)
+os.close(terminal)
+
+
+def type_and_wait(keys, text):
+    started, shown = time.monotonic(), b""
+    os.write(keyboard, keys.encode())
+    while text.encode() not in shown:
+        assert select.select([keyboard], [], [], 60)[0], f"it didn't show {text}: {shown}"
+        shown += os.read(keyboard, 65536)
+    print(f"{time.monotonic() - started:.2f} s for {keys!r}")
+
+
+try:
+    type_and_wait("", "#1 19999.99 m 0.900%")
+    type_and_wait("n", "#1, waste run 0.01 m")
+    type_and_wait("w0\rl0\r", "200,000 stretches")
+    os.write(keyboard, b"q")
+    try:
+        while os.read(keyboard, 65536):
+            pass
+    except OSError:
+        pass  # On Linux, this is how a read says that the program has closed the terminal.
+    assert program.wait() == 0
+finally:
+    program.kill()
