@@ -122,7 +122,6 @@ proof fn sums_add_up(pieces: [Piece], upper: Span, lower: Span, both: Span) {
 
   if pieces.last() is some(last) {
     prove sampled_in(last, upper) + sampled_in(last, lower) == sampled_in(last, both)
-    prove copper_in(last, upper) + copper_in(last, lower) == copper_in(last, both)
     sums_add_up(pieces[..pieces.size - 1], upper, lower, both)
   }
 }

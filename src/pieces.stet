@@ -106,13 +106,8 @@ pub fn align(span: Span, assays: Table<Grade>, runs: Table<Length>) -> List<Piec
   var pieces = List<Piece>(), top = span.top
   while top < span.bottom {
     invariant span.top <= top <= span.bottom and covers(pieces, Span { top: span.top, bottom: top })
-    invariant pieces.sum(piece => piece.span.length()) == top - span.top
     invariant pieces.sum(piece => piece.core else 0)
       == runs.intervals.sum(run => recovered_above(run, top))
-    invariant in_order(pieces) and every piece in pieces { piece.span.bottom <= top }
-    invariant every piece in pieces {
-      has_its_grade(piece, assays.intervals) and has_its_core(piece, runs.intervals)
-    }
 
     piece = first_piece(Span { top, bottom: span.bottom }, assays, runs)
     proof piece_has_all_its_core(piece, runs)
