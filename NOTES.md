@@ -15,11 +15,27 @@
 
 ## Rules that must always hold
 1. A blend weights each grade by the length of core that was sampled.
-2. Missing core is never treated as zero or as ore. It doesn't move a grade or add to a stretch's
-   sampled length, and depths with no sample have no grade.
+2. Missing core is never treated as zero or as ore. It has no weight in a blend, it doesn't count
+   toward the minimum length, and depths with no sample have no grade.
 3. Every outlined stretch meets the grade, the minimum length and the waste limit.
-4. No core is in two stretches, and no ore is left out that another choice of stretches could have
-   included.
+4. No core is in two stretches, and no other choice of stretches would hold more ore.
 5. Splitting intervals preserves their total length to the centimeter, both drilled and recovered.
 6. The scale changes only the picture, and never a stretch or the blend between the cursors.
 7. A table is read exactly as it's written, or refused with its line.
+
+## Other rules
+- Grades are shown to 3 decimals, rounded down. The chosen grade has at most 3.
+- At the finest scales, single centimeters show as lost. Their places come from spreading a run's
+  loss evenly, and weren't measured.
+- Any loss in a row shows as at least a sliver, however coarse the scale.
+- A stretch's label gives its drilled length. Its outline covers each row that it touches, so a
+  coarse row's grade can include rock outside it.
+- A stretch ends where an assay or a drill run does. Rock types have no effect on stretches.
+- A bar is yellow at or above the chosen grade, and blue below it. The strip's full width is a
+  round grade of at least three times the hole's mean, up to 100%.
+- Column names may be in any case. The names of holes and rock types have to match exactly.
+- Cells may be separated by commas, semicolons, tabs or bars. A decimal mark is always a point.
+- A hole that's missing from a file opens with nothing measured in that strip.
+- Opening another hole keeps the criteria, and resets the cursors and the scale.
+- The exit code is 1 for a file that's refused or no terminal, 2 for a wrong option, and 130 after
+  Ctrl-C.
