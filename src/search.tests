@@ -1,5 +1,6 @@
 import random
 import ./helpers { hole_of_meters }
+import ./model { Model, Tables, random_criteria }
 import ./units { Grade, Length }
 
 type Sample = (Grade?, Length?)
@@ -110,6 +111,35 @@ test "the search does as well as trying every set of stretches" {
   }
 
   expect holes_with_several > 300
+}
+
+// Returns how many stretches were found in random tables.
+fn check_random_hole(edit rng: random.Rng, length: Length) -> Size {
+  tables = Tables.random(edit rng, length)
+  criteria = random_criteria(edit rng)
+  found = find_stretches(tables.hole(), criteria)
+  expected = Model.new(tables)
+  expected.expect_best(found, criteria)
+  for stretch in found {
+    barren = expected.longest_without_ore(stretch.span.top, stretch.span.bottom, criteria.grade)
+    expect barren <= stretch.longest_waste <= criteria.max_waste
+  }
+
+  found.size
+}
+
+test "the search finds the best set when the tables don't line up, and have gaps" {
+  var rng = random.new(3), holes_with_several = 0
+  for _ in 0..2000 {
+    if check_random_hole(edit rng, 60 + rng.below(200)) > 1 { holes_with_several += 1 }
+  }
+
+  expect holes_with_several > 400
+}
+
+test "the search finds the best set in holes of up to 150 pieces" (seed: u32) {
+  var rng = random.new(seed)
+  _ = check_random_hole(edit rng, 60 + rng.below(1400))
 }
 
 test "the search ends without a panic on a long, patchy hole" {

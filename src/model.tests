@@ -1,0 +1,214 @@
+// Random tables, and a slow model of what they mean. The model is written from README.md, looks at
+// one centimeter at a time, and calls none of the code that it checks.
+import random { Rng }
+import ./helpers { table_of }
+import ./holes { Hole }
+import ./stretches { Criteria, Stretch }
+import ./units { Depth, Grade, Length, max_depth }
+
+// Each row is a top, a bottom and a value, and the rows go down the hole.
+pub data Tables {
+  rocks: List<(Depth, Depth, Text?)> = [],
+  assays: List<(Depth, Depth, Grade?)> = [],
+  runs: List<(Depth, Depth, Length?)> = [],
+}
+
+const rock_names: List<Text?> = [none, "Tuff", "Tuff", "Skarn", "Skarn", "Vein, 2\"", "Pórfido"]
+
+// With few grades, ties and blends that sit exactly on a limit are common.
+const grades: List<Grade?> = [none, 0, 0, 2000, 4999, 5000, 5000, 6000, 8000, 14_003, 90_000]
+
+fn pick<T: Copy>(edit rng: Rng, choices: [T]) -> T { choices[rng.below(choices.size)] }
+
+// Returns intervals that fit in `length` below `top`, and sometimes leave a gap.
+fn random_intervals(edit rng: Rng, top: Depth, length: Length) -> List<(Depth, Depth)> {
+  var intervals = List<(Depth, Depth)>(), depth = top
+  loop {
+    if rng.below(8) == 0 { depth += 1 + rng.below(15) }
+    end = depth + if rng.below(3) == 0 { 10 * (1 + rng.below(3)) } else { 1 + rng.below(40) }
+    if end > top + length { return intervals }
+    intervals.push((depth, end))
+    depth = end
+  }
+}
+
+fn random_core(edit rng: Rng, drilled: Length) -> Length? {
+  match rng.below(12) {
+    0 => none
+    1 => 0
+    2 | 3 => rng.below(drilled + 1)
+    4 | 5 => drilled - rng.below(min(drilled, 4))
+    else => drilled
+  }
+}
+
+// Returns tables whose intervals don't line up, and have gaps and blanks. `length` is at least 60,
+// so that each table has a row.
+pub fn Tables.random(edit rng: Rng, length: Length) -> Tables {
+  top = pick(edit rng, [0, 0, 37, 12_345, max_depth - length])
+  var tables = Tables {}
+  for (from, to) in random_intervals(edit rng, top, length) {
+    tables.rocks.push((from, to, pick(edit rng, rock_names)))
+  }
+
+  for (from, to) in random_intervals(edit rng, top, length) {
+    tables.assays.push((from, to, pick(edit rng, grades)))
+  }
+
+  for (from, to) in random_intervals(edit rng, top, length) {
+    tables.runs.push((from, to, random_core(edit rng, to - from)))
+  }
+
+  tables
+}
+
+pub fn random_criteria(edit rng: Rng) -> Criteria {
+  Criteria {
+    grade: pick(edit rng, [0, 2000, 5000, 5000, 5000, 6000, 7000]),
+    min_length: pick(edit rng, [0, 1, 10, 20, rng.below(80)]),
+    max_waste: pick(edit rng, [0, 1, 10, 30, rng.below(60), 1000]),
+  }
+}
+
+// Gives the tables to the real code.
+pub fn Tables.hole(self) -> Hole {
+  Hole.new("", table_of(@rocks), table_of(@assays), table_of(@runs))
+}
+
+// Returns every depth where a row begins or ends, in order.
+pub fn Tables.boundaries(self) -> List<Int> {
+  var depths = List<Int>()
+  for (top, bottom, _) in @rocks { depths += [top, bottom] }
+  for (top, bottom, _) in @assays { depths += [top, bottom] }
+  for (top, bottom, _) in @runs { depths += [top, bottom] }
+  Set.of(depths).keys().sorted()
+}
+
+// `assay` and `run` are positions in their tables. `is_recovered` is none if it wasn't logged.
+data Centimeter {
+  assay: Size? = none,
+  run: Size? = none,
+  grade: Grade? = none,
+  is_recovered: Bool? = none,
+}
+
+pub data Model { top: Int, centimeters: List<Centimeter> }
+
+pub fn Model.new(tables: Tables) -> Model {
+  depths = tables.boundaries()
+  top = depths[0]
+  var centimeters = List.filled(depths[depths.size - 1] - top, Centimeter {})
+  for assay, (from, to, grade) in tables.assays {
+    for edit each in centimeters[from - top..to - top] { (each.assay, each.grade) = (assay, grade) }
+  }
+
+  for run, (from, to, core) in tables.runs {
+    // Each centimeter earns its share of the core, and is recovered once that makes a whole one.
+    var earned = 0
+    for edit each in centimeters[from - top..to - top] {
+      each.run = run
+      earned += core else continue
+      each.is_recovered = earned >= to - from
+      earned %= to - from
+    }
+  }
+
+  Model { top, centimeters }
+}
+
+pub fn Model.bottom(self) -> Int { @top + @centimeters.size }
+
+// Depths that lie in the same assay and the same drill run.
+data Sample { top: Int, bottom: Int, grade: Int, sampled: Int = 0 }
+
+fn Model.samples(self) -> List<Sample> {
+  var samples = List<Sample>(), top = @top
+  for alike in @centimeters.chunks_by(each => (each.assay, each.run)) {
+    samples.push(Sample {
+      top,
+      bottom: top + alike.size,
+      grade: alike[0].grade else 0,
+      sampled: alike.count(each => each.grade is not none and each.is_recovered == true),
+    })
+
+    top += alike.size
+  }
+
+  samples
+}
+
+fn Sample.ore(self, criteria: Criteria) -> Int {
+  if @grade >= criteria.grade { @sampled } else { 0 }
+}
+
+// A run reaches from the top of one sample of ore to the bottom of the next, less their ore.
+fn longest_run(samples: [Sample], criteria: Criteria) -> Int {
+  ores = samples.filter(sample => sample.ore(criteria) > 0)
+  var longest = ores[0].bottom - ores[0].top - ores[0].sampled
+  for at in 1..ores.size {
+    (upper, lower) = (ores[at - 1], ores[at])
+    longest = max(longest, lower.bottom - upper.top - upper.sampled - lower.sampled)
+  }
+
+  longest
+}
+
+fn is_stretch(samples: [Sample], criteria: Criteria) -> Bool {
+  if samples[0].ore(criteria) == 0 or samples[samples.size - 1].ore(criteria) == 0 { return false }
+  sampled = samples.sum(sample => sample.sampled)
+  sampled >= criteria.min_length
+    and samples.sum(sample => sample.grade * sample.sampled) >= criteria.grade * sampled
+    and longest_run(samples, criteria) <= criteria.max_waste
+}
+
+// The ore, and then the number of stretches and their drilled length, both negated.
+type Score = (Int, Int, Int)
+
+fn with_stretch(score: Score, samples: [Sample], criteria: Criteria) -> Score {
+  ore = samples.sum(sample => sample.ore(criteria))
+  (score.0 + ore, score.1 - 1, score.2 - samples.sum(sample => sample.bottom - sample.top))
+}
+
+// Tries every stretch that begins at each sample, followed by the best set below it.
+fn best_score(samples: [Sample], criteria: Criteria) -> Score {
+  var best_below = List<Score>.filled(samples.size + 1, (0, 0, 0))
+  for first in reverse 0..samples.size {
+    best_below[first] = best_below[first + 1]
+    for end in first + 1..=samples.size {
+      if not is_stretch(samples[first..end], criteria) { continue }
+      score = with_stretch(best_below[end], samples[first..end], criteria)
+      best_below[first] = max(best_below[first], score)
+    }
+  }
+
+  best_below[0]
+}
+
+// Several sets may tie, so this accepts any that's as good as the best.
+pub fn Model.expect_best(self, found: [Stretch], criteria: Criteria) {
+  samples = @samples()
+  var score: Score = (0, 0, 0), depth = @top
+  for stretch in found {
+    (top, bottom) = (stretch.span.top, stretch.span.bottom)
+    inside = samples.filter(sample => top <= sample.top and sample.bottom <= bottom)
+    expect top >= depth and inside.sum(sample => sample.bottom - sample.top) == bottom - top
+    expect is_stretch(inside, criteria)
+    expect stretch.longest_waste == longest_run(inside, criteria)
+    (score, depth) = (with_stretch(score, inside, criteria), bottom)
+  }
+
+  expect score == best_score(samples, criteria)
+}
+
+// Returns the most centimeters in a row, between two depths, that aren't ore in hand. Unlike a run
+// of waste, this doesn't depend on where the samples end.
+pub fn Model.longest_without_ore(self, top: Int, bottom: Int, chosen: Grade) -> Int {
+  var longest = 0, length = 0
+  for each in @centimeters[top - @top..bottom - @top] {
+    is_ore = each.is_recovered == true and each.grade is some(grade) and grade >= chosen
+    length = if is_ore { 0 } else { length + 1 }
+    longest = max(longest, length)
+  }
+
+  longest
+}
