@@ -1,6 +1,6 @@
 // A drill hole, with its three tables lined up.
 import ./blends { Blend }
-import ./pieces { Piece, align, covers, in_order }
+import ./pieces { Piece, align, covers, in_order, is_cut_from, is_possible }
 import ./spans { Span }
 import ./tables { Table }
 import ./units { Grade, Length }
@@ -10,9 +10,20 @@ pub type Hole {
   pub readonly name: Text,
   pub readonly span: Span,
   pub readonly rocks: Table<Text>,
+  pub readonly assays: ProofOnly<Table<Grade>>,
+  pub readonly runs: Table<Length>,
   pub readonly pieces: List<Piece>,
 }
   claim covers(@pieces, @span) and in_order(@pieces)
+
+  // No row is left outside the hole, and each piece has what the tables say at its depths.
+  claim @rocks.lies_in(@span) and @assays.lies_in(@span) and @runs.lies_in(@span)
+  claim @runs.intervals.all(is_possible)
+  claim every piece in @pieces { is_cut_from(piece, @assays, @runs) }
+
+  // The pieces have all the drilled length and all the recovered length, to the centimeter.
+  claim @pieces.sum(piece => piece.span.length()) == @span.length()
+  claim @pieces.sum(piece => piece.core else 0) == @runs.intervals.sum(run => run.value else 0)
 
 pub data RockLength { rock: Text, length: Int }
 
@@ -21,13 +32,19 @@ pub fn Hole.new(
   name: Str,
   take rocks: Table<Text>,
   assays: Table<Grade>,
-  runs: Table<Length>,
+  take runs: Table<Length>,
 ) -> Hole {
+  claim result.name == name
+    and result.rocks == rocks
+    and result.assays == assays
+    and result.runs == runs
+
   extents = [rocks.extent(), assays.extent(), runs.extent()].filter_map(extent => extent)
   top = extents.map(extent => extent.top).min() else panic("a hole has at least one interval")
   bottom = extents.map(extent => extent.bottom).max() else panic("a hole has at least one interval")
   span = Span { top, bottom }
-  Hole { name, span, rocks, pieces: align(span, assays, runs) }
+  aligned = align(span, assays, runs)
+  Hole { name, span, rocks, assays: proof_only(assays), runs, pieces: aligned }
 }
 
 pub fn Hole.blend(self, span: Span) -> Blend { blends.blend(@pieces, span) }

@@ -49,6 +49,10 @@ spec fn has_its_core(piece: Piece, runs: [Interval<Length>]) -> Bool {
     }
 }
 
+pub spec fn is_cut_from(piece: Piece, assays: Table<Grade>, runs: Table<Length>) -> Bool {
+  has_its_grade(piece, assays.intervals) and has_its_core(piece, runs.intervals)
+}
+
 fn share_of(run: Interval<Length>, part: Span) -> Length? {
   require is_possible(run)
 
@@ -82,7 +86,7 @@ proof fn piece_has_all_its_core(piece: Piece, runs: Table<Length>) {
 fn first_piece(rest: Span, assays: Table<Grade>, runs: Table<Length>) -> Piece {
   proved require rest.length() > 0 and runs.intervals.all(is_possible)
   claim result.span.top == rest.top and rest.top < result.span.bottom <= rest.bottom
-  claim has_its_grade(result, assays.intervals) and has_its_core(result, runs.intervals)
+  claim is_cut_from(result, assays, runs)
 
   top = rest.top
   next_assay = assays.boundary_below(top) else rest.bottom
@@ -99,9 +103,7 @@ pub fn align(span: Span, assays: Table<Grade>, runs: Table<Length>) -> List<Piec
   claim covers(result, span) and result.sum(piece => piece.span.length()) == span.length()
   claim result.sum(piece => piece.core else 0) == runs.intervals.sum(run => run.value else 0)
   claim in_order(result)
-  claim every piece in result {
-    has_its_grade(piece, assays.intervals) and has_its_core(piece, runs.intervals)
-  }
+  claim every piece in result { is_cut_from(piece, assays, runs) }
 
   var pieces = List<Piece>(), top = span.top
   while top < span.bottom {

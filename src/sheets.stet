@@ -37,6 +37,28 @@ pub fn read_recovery(text: Str) -> Sheet<Length> {
 
 // Returns every hole that any file names, in the order that they first appear.
 pub fn holes_of(rocks: Sheet<Text>, grades: Sheet<Grade>, recovery: Sheet<Length>) -> List<Hole> {
+  // Each hole has its own three tables, and none is left out or listed twice.
+  claim if succeeds {
+    every hole in result {
+      hole.rocks == rocks.table_for(hole.name)
+        and hole.assays == grades.table_for(hole.name)
+        and hole.runs == recovery.table_for(hole.name)
+    }
+  }
+
+  claim if succeeds {
+    every name: Text {
+      is_named = rocks.by_hole.has(name) or grades.by_hole.has(name) or recovery.by_hole.has(name)
+      is_named == any hole in result { hole.name == name }
+    }
+  }
+
+  claim if succeeds {
+    every i in 0..result.size {
+      every j in 0..i { result[i].name != result[j].name }
+    }
+  }
+
   names = Set.of(rocks.by_hole.keys() + grades.by_hole.keys() + recovery.by_hole.keys())
   if names.is_empty() {
     fail Problem { message: "none of the three files has any rows" }

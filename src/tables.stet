@@ -16,6 +16,11 @@ pub fn Table.new<T>() -> Table<T> { Table { intervals: [] } }
 
 // Returns false, and adds nothing, if the interval is empty or isn't below all the others.
 pub fn Table.add<T>(edit self, take interval: Interval<T>) -> Bool {
+  claim result
+    == (interval.span.length() > 0
+      and every above in old @intervals { above.span.bottom <= interval.span.top })
+  claim identical(@intervals, if result { old @intervals + [interval] } else { old @intervals })
+
   if interval.span.length() == 0 { return false }
   if @intervals.last() is some(last) and last.span.bottom > interval.span.top { return false }
   @intervals.push(interval)
@@ -48,6 +53,10 @@ pub fn Table.boundary_below<T>(self, depth: Depth) -> Depth? {
 pub fn Table.boundary_above<T>(self, depth: Depth) -> Depth? {
   above = try @intervals[..@intervals.partition_point(interval => interval.span.top < depth)].last()
   if above.span.bottom < depth { above.span.bottom } else { above.span.top }
+}
+
+pub spec fn Table.lies_in<T>(self, span: Span) -> Bool {
+  every interval in @intervals { span.contains(interval.span) }
 }
 
 // Returns the span from the first interval to the last, or none if there are none.
