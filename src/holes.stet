@@ -47,7 +47,34 @@ pub fn Hole.new(
   Hole { name, span, rocks, assays: proof_only(assays), runs, pieces: aligned }
 }
 
-pub fn Hole.blend(self, span: Span) -> Blend { blends.blend(@pieces, span) }
+// Its time depends on the pieces in the span, and not on the whole hole.
+pub fn Hole.blend(self, span: Span) -> Blend {
+  require @span.contains(span)
+  claim result.is_of(@assays, @runs, span.top, span.bottom)
+  claim result.length() == span.length()
+
+  var total = Blend {}, depth = span.top
+  var at = @pieces.partition_point(piece => piece.span.bottom <= span.top)
+  while depth < span.bottom {
+    invariant span.top <= depth <= span.bottom
+    invariant total.is_of(@assays, @runs, span.top, depth) and total.length() == depth - span.top
+    invariant if depth < span.bottom {
+      at < @pieces.size
+        and depth == max(@pieces[at].span.top, span.top)
+        and depth < @pieces[at].span.bottom
+    }
+
+    part = @pieces[at].part_in(span, @runs)
+    proof pieces.part_is_cut_too(@pieces[at], span, @assays, @runs)
+    proof blends.piece_is_its_centimeters(part, @assays, @runs)
+    proof blends.blends_add_up(@assays, @runs, span.top, depth, part.span.bottom)
+    total = total.plus(Blend.of(part))
+    depth = part.span.bottom
+    at += 1
+  }
+
+  total
+}
 
 // Returns the drilled length of each rock type in the span, the longest first. A tie goes to the
 // one that's higher in the hole.

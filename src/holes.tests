@@ -1,4 +1,6 @@
+import random
 import ./helpers { table_of }
+import ./model { Model, Tables }
 
 // Two full meters at 1%, two meters at 4% of which a quarter came back, two meters that weren't
 // assayed, and two at 9% that the recovery table leaves out.
@@ -38,6 +40,26 @@ test "a blend can begin and end inside a sample" {
 test "a blend inside the hole is as long as its span" (one: u16, other: u16) {
   span = Span.between(one % 901, other % 901)
   expect patchy_hole().blend(span).length() == span.length()
+}
+
+test "where the assays end doesn't change how much core was lost" {
+  runs = table_of<Length>([(0, 300, 200)])
+  split = each(100, 150, 200)
+  assays = table_of<Grade>([(0, split, 5000), (split, 300, 5000)])
+  blend = Hole.new("", Table.new<Text>(), assays, runs).blend(Span.between(80, 300))
+  expect (blend.sampled, blend.lost) == (147, 73)
+}
+
+test "a blend between any two depths is that of the centimeters between them" (seed: u32) {
+  var rng = random.new(seed)
+  tables = Tables.random(edit rng, 200)
+  (hole, expected) = (tables.hole(), Model.new(tables))
+  expect (hole.span.top, hole.span.bottom) == (expected.top, expected.bottom())
+  for _ in 0..100 {
+    top = hole.span.top + rng.below(hole.span.length() + 1)
+    bottom = top + rng.below(hole.span.bottom - top + 1)
+    expect hole.blend(Span { top, bottom }) == expected.blend(top, bottom)
+  }
 }
 
 test "rock types are added up, the longest first" {

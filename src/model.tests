@@ -1,6 +1,7 @@
 // Random tables, and a slow model of what they mean. The model is written from README.md, looks at
 // one centimeter at a time, and calls none of the code that it checks.
 import random { Rng }
+import ./blends { Blend }
 import ./helpers { table_of }
 import ./holes { Hole }
 import ./stretches { Criteria, Stretch }
@@ -117,6 +118,23 @@ pub fn Model.new(tables: Tables) -> Model {
 }
 
 pub fn Model.bottom(self) -> Int { @top + @centimeters.size }
+
+pub fn Model.blend(self, top: Int, bottom: Int) -> Blend {
+  var total = Blend {}
+  for each in @centimeters[top - @top..bottom - @top] {
+    match (each.is_recovered, each.grade) {
+      (none, _) => total.unlogged += 1
+      (some(false), _) => total.lost += 1
+      (some(true), none) => total.unassayed += 1
+      (some(true), some(grade)) => {
+        total.sampled += 1
+        total.copper += grade
+      }
+    }
+  }
+
+  total
+}
 
 // Depths that lie in the same assay and the same drill run.
 data Sample { top: Int, bottom: Int, grade: Int, sampled: Int = 0 }

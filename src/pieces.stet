@@ -50,7 +50,9 @@ spec fn has_its_core(piece: Piece, runs: [Interval<Length>]) -> Bool {
 }
 
 pub spec fn is_cut_from(piece: Piece, assays: Table<Grade>, runs: Table<Length>) -> Bool {
-  has_its_grade(piece, assays.intervals) and has_its_core(piece, runs.intervals)
+  piece.span.length() > 0
+    and has_its_grade(piece, assays.intervals)
+    and has_its_core(piece, runs.intervals)
 }
 
 fn share_of(run: Interval<Length>, part: Span) -> Length? {
@@ -58,6 +60,9 @@ fn share_of(run: Interval<Length>, part: Span) -> Length? {
 
   run.span.core_in(try run.value, part)
 }
+
+// `part` lies in one run, or in none.
+fn share_at(runs: Table<Length>, part: Span) -> Length? { share_of(try runs.at(part.top), part) }
 
 spec fn recovered_above(run: Interval<Length>, depth: Depth) -> Int {
   run.span.core_above(run.value else 0, depth)
@@ -92,8 +97,22 @@ fn first_piece(rest: Span, assays: Table<Grade>, runs: Table<Length>) -> Piece {
   next_assay = assays.boundary_below(top) else rest.bottom
   next_run = runs.boundary_below(top) else rest.bottom
   span = Span { top, bottom: min(min(next_assay, next_run), rest.bottom) }
-  core = if runs.at(top) is some(run) { share_of(run, span) } else { none }
-  Piece { span, grade: assays.at(top)?.value, core }
+  Piece { span, grade: assays.at(top)?.value, core: share_at(runs, span) }
+}
+
+// Returns the part of this piece that's in the span. Its core is a share of the run's, and not of
+// this piece's, since rounding twice would let an assay's boundary move the lost core.
+pub fn Piece.part_in(self, span: Span, runs: Table<Length>) -> Piece {
+  if span.contains(@span) { return self }
+  part = Span { top: max(@span.top, span.top), bottom: min(@span.bottom, span.bottom) }
+  Piece { span: part, grade: @grade, core: share_at(runs, part) }
+}
+
+pub proof fn part_is_cut_too(piece: Piece, span: Span, assays: Table<Grade>, runs: Table<Length>) {
+  require runs.intervals.all(is_possible)
+    and is_cut_from(piece, assays, runs)
+    and piece.span.overlap(span) > 0
+  claim is_cut_from(piece.part_in(span, runs), assays, runs)
 }
 
 pub fn align(span: Span, assays: Table<Grade>, runs: Table<Length>) -> List<Piece> {

@@ -1,5 +1,5 @@
 // What a stretch has to meet to be worth testing. src/search.stet finds them.
-import ./blends { Blend, copper_in, sampled_in }
+import ./blends { Blend }
 import ./holes { Hole }
 import ./pieces { Piece }
 import ./spans { Span }
@@ -72,15 +72,12 @@ fn longest_waste(pieces: [Piece], chosen: Grade) -> Int {
 pub spec fn Stretch.meets(self, hole: Hole, criteria: Criteria) -> Bool {
   if not @first < @end <= hole.pieces.size { return false }
   (top, bottom) = (hole.pieces[@first], hole.pieces[@end - 1])
-  sampled = hole.pieces.sum(piece => sampled_in(piece, @span))
-  copper = hole.pieces.sum(piece => copper_in(piece, @span))
 
   @span.top == top.span.top
     and @span.bottom == bottom.span.bottom
-    and @blend.sampled == sampled
-    and @blend.copper == copper
-    and copper >= criteria.grade * sampled
-    and sampled >= criteria.min_length
+    and @blend.is_of(hole.assays, hole.runs, @span.top, @span.bottom)
+    and @blend.copper >= criteria.grade * @blend.sampled
+    and @blend.sampled >= criteria.min_length
     and @longest_waste <= criteria.max_waste
     and waste_is_within(hole.pieces[@first..@end], criteria.grade, @longest_waste)
     and not has_no_ore(top, criteria.grade)
