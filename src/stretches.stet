@@ -1,5 +1,6 @@
 // What a stretch has to meet to be worth testing. src/search.stet finds them.
 import ./blends { Blend }
+import ./centimeters { copper_of, length_of }
 import ./holes { Hole }
 import ./pieces { Piece }
 import ./spans { Span }
@@ -39,20 +40,36 @@ spec fn has_no_ore(piece: Piece, chosen: Grade) -> Bool {
 
 // A run of waste is any series of pieces that has no ore between its first and its last. Those two
 // may have ore, and still add their lost core, since it could have been lost at either end.
+spec fn is_run(pieces: [Piece], chosen: Grade, first: Int, last: Int) -> Bool {
+  0 <= first <= last < pieces.size
+    and every between in first + 1..last { has_no_ore(pieces[between], chosen) }
+}
+
 spec fn waste_is_within(pieces: [Piece], chosen: Grade, limit: Int) -> Bool {
   every first in 0..pieces.size {
     every last in first..pieces.size {
-      if every between in first + 1..last { has_no_ore(pieces[between], chosen) } {
+      if is_run(pieces, chosen, first, last) {
         pieces[first..last + 1].sum(piece => not_known_to_be_ore(piece, chosen)) <= limit
       }
     }
   }
 }
 
+spec fn has_run_of(pieces: [Piece], chosen: Grade, length: Int) -> Bool {
+  any first in 0..pieces.size {
+    any last in first..pieces.size {
+      is_run(pieces, chosen, first, last)
+        and pieces[first..last + 1].sum(piece => not_known_to_be_ore(piece, chosen)) == length
+    }
+  }
+}
+
 fn longest_waste(pieces: [Piece], chosen: Grade) -> Int {
-  claim waste_is_within(pieces, chosen, result)
+  require pieces.size > 0
+  claim waste_is_within(pieces, chosen, result) and has_run_of(pieces, chosen, result)
 
   var longest = 0, run = 0
+  spec var run_first = 0, longest_first = 0, longest_last = 0
   for at, piece in pieces {
     invariant run >= 0 and waste_is_within(pieces[..at], chosen, longest)
     invariant every first in 0..at {
@@ -61,34 +78,66 @@ fn longest_waste(pieces: [Piece], chosen: Grade) -> Int {
       }
     }
 
+    invariant 0 <= run_first <= at
+      and every between in run_first + 1..at { has_no_ore(pieces[between], chosen) }
+    invariant run == pieces[run_first..at].sum(each => not_known_to_be_ore(each, chosen))
+    invariant if at == 0 {
+      longest == 0
+    } else {
+      is_run(pieces, chosen, longest_first, longest_last)
+        and longest
+          == pieces[longest_first..longest_last + 1].sum(each => not_known_to_be_ore(each, chosen))
+    }
+
     run += waste(piece, chosen)
-    longest = max(longest, run)
-    if ore(piece, chosen) > 0 { run = waste(piece, chosen) }
+    if run >= longest {
+      longest = run
+      spec longest_first = run_first
+      spec longest_last = at
+    }
+
+    if ore(piece, chosen) > 0 {
+      run = waste(piece, chosen)
+      spec run_first = at
+    }
   }
 
   longest
 }
 
-pub spec fn Stretch.meets(self, hole: Hole, criteria: Criteria) -> Bool {
-  if not @first < @end <= hole.pieces.size { return false }
-  (top, bottom) = (hole.pieces[@first], hole.pieces[@end - 1])
+// The pieces from `first` up to `end` begin and end in ore, and meet all three criteria.
+spec fn qualifies(hole: Hole, first: Int, end: Int, criteria: Criteria) -> Bool {
+  if not 0 <= first < end <= hole.pieces.size { return false }
+  (top, bottom) = (hole.pieces[first], hole.pieces[end - 1])
+  sampled = length_of(:sampled, hole.assays, hole.runs, top.span.top, bottom.span.bottom)
+  copper = copper_of(hole.assays, hole.runs, top.span.top, bottom.span.bottom)
 
-  @span.top == top.span.top
-    and @span.bottom == bottom.span.bottom
-    and @blend.is_of(hole.assays, hole.runs, @span.top, @span.bottom)
-    and @blend.copper >= criteria.grade * @blend.sampled
-    and @blend.sampled >= criteria.min_length
-    and @longest_waste <= criteria.max_waste
-    and waste_is_within(hole.pieces[@first..@end], criteria.grade, @longest_waste)
+  copper >= criteria.grade * sampled
+    and sampled >= criteria.min_length
+    and waste_is_within(hole.pieces[first..end], criteria.grade, criteria.max_waste)
     and not has_no_ore(top, criteria.grade)
     and not has_no_ore(bottom, criteria.grade)
+}
+
+// The stretch qualifies, and its depths, its blend and its longest run of waste are exact.
+pub spec fn Stretch.meets(self, hole: Hole, criteria: Criteria) -> Bool {
+  qualifies(hole, @first, @end, criteria)
+    and @span.top == hole.pieces[@first].span.top
+    and @span.bottom == hole.pieces[@end - 1].span.bottom
+    and @blend.is_of(hole.assays, hole.runs, @span.top, @span.bottom)
+    and @longest_waste <= criteria.max_waste
+    and waste_is_within(hole.pieces[@first..@end], criteria.grade, @longest_waste)
+    and has_run_of(hole.pieces[@first..@end], criteria.grade, @longest_waste)
 }
 
 // Returns those pieces as a stretch, or none if they miss a criterion or don't begin and end in
 // ore.
 pub fn Stretch.of(hole: Hole, first: Size, end: Size, criteria: Criteria) -> Stretch? {
   require first < end <= hole.pieces.size
-  claim if result is some(stretch) { stretch.meets(hole, criteria) }
+  claim (result is not none) == qualifies(hole, first, end, criteria)
+  claim if result is some(stretch) {
+    stretch.first == first and stretch.end == end and stretch.meets(hole, criteria)
+  }
 
   (top, bottom) = (hole.pieces[first], hole.pieces[end - 1])
   if ore(top, criteria.grade) == 0 or ore(bottom, criteria.grade) == 0 { return none }
