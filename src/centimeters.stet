@@ -38,6 +38,17 @@ pub spec fn kind_at(assays: Table<Grade>, runs: Table<Length>, depth: Int) -> Ki
   if value_at(assays, depth) is none { :unassayed } else { :sampled }
 }
 
+pub spec fn is_ore_at(
+  assays: Table<Grade>,
+  runs: Table<Length>,
+  chosen: Grade,
+  depth: Int,
+) -> Bool {
+  kind_at(assays, runs, depth) is :sampled
+    and value_at(assays, depth) is some(grade)
+    and grade >= chosen
+}
+
 pub spec fn length_of(
   kind: Kind,
   assays: Table<Grade>,

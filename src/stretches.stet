@@ -1,10 +1,12 @@
 // What a stretch has to meet to be worth testing. src/search.stet finds them.
 import ./blends { Blend }
-import ./centimeters { copper_of, length_of }
+import ./centimeters { copper_of, is_ore_at, kind_at, length_of, value_at }
 import ./holes { Hole }
 import ./pieces { Piece }
 import ./spans { Span }
 import ./units { Grade, Length }
+
+part proofs/stretches
 
 pub data Criteria { grade: Grade, min_length: Length, max_waste: Length }
 
@@ -150,4 +152,26 @@ pub fn Stretch.of(hole: Hole, first: Size, end: Size, criteria: Criteria) -> Str
   longest = longest_waste(hole.pieces[first..end], criteria.grade)
   if longest > criteria.max_waste { return none }
   Stretch { first, end, span, blend, longest_waste: longest }
+}
+
+// Whoever takes a stretch from the core shed never goes further than the limit without finding ore.
+// This is said of the tables' centimeters, so it doesn't rest on how a run of waste is defined.
+pub proof fn ore_is_never_far(stretch: Stretch, hole: Hole, criteria: Criteria, gap: Span) {
+  require stretch.meets(hole, criteria) and stretch.span.contains(gap)
+  require has_no_ore_between(hole, criteria.grade, gap.top, gap.bottom)
+  claim gap.length() <= stretch.longest_waste <= criteria.max_waste
+
+  if gap.length() > 0 {
+    first = piece_at(hole, gap.top)
+    last = piece_at(hole, gap.bottom - 1)
+    prove stretch.first <= first <= last < stretch.end
+    gap_is_waste(hole, criteria.grade, first, last, gap.top, gap.bottom)
+    inside = hole.pieces[stretch.first..stretch.end]
+    prove is_run(inside, criteria.grade, first - stretch.first, last - stretch.first)
+    prove inside[first - stretch.first..last - stretch.first + 1] == hole.pieces[first..last + 1]
+  }
+}
+
+spec fn has_no_ore_between(hole: Hole, chosen: Grade, top: Int, bottom: Int) -> Bool {
+  every depth in top..bottom { not is_ore_at(hole.assays, hole.runs, chosen, depth) }
 }
