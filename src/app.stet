@@ -20,11 +20,18 @@ pub type App {
 }
   claim @hole_index < @holes.value.size
 
-  // The outlines are never left over from another hole or from earlier criteria.
+  // The outlines are all that a fresh search would find, and never left over from another hole or
+  // from earlier criteria.
+  claim @found.value == find_stretches(@holes.value[@hole_index], @criteria)
   claim every stretch in @found.value { stretch.meets(@holes.value[@hole_index], @criteria) }
+
+  // The strips and the cursors are those of the hole that's open.
+  claim @viewport.hole == @holes.value[@hole_index].span
+  claim @holes.value[@hole_index].span.contains(@cursors.span())
 
 pub fn App.new(take holes: List<Hole>, criteria: Criteria) -> App {
   require holes.size > 0
+  claim result.holes.value == holes and result.hole_index == 0 and result.criteria == criteria
 
   rock_numbers = Frozen.of(number_rocks(holes))
   App.open(Frozen.of(holes), 0, rock_numbers, criteria)
@@ -75,6 +82,9 @@ pub fn App.hole_count(self) -> Size { @holes.value.size }
 // Opens the hole that's this many places on, with the same criteria. After the last comes the
 // first.
 pub fn App.change_hole(edit self, places: Int) {
+  claim @hole_index == (old @hole_index + places).floor_mod(@holes.value.size)
+  claim @holes == old @holes and @criteria == old @criteria
+
   index = (@hole_index + places).floor_mod(@hole_count())
   if index == @hole_index { return }
   self = App.open(@holes, index, @rock_numbers, @criteria)
@@ -92,12 +102,29 @@ pub fn App.rock_number(self, rock: Str) -> Size {
   @rock_numbers.value.get(rock) else panic("every rock type was numbered")
 }
 
+// The hole, the criteria, the stretches and the cursors are the same, and so is their blend.
+spec fn App.differs_only_in_view(self, other: App) -> Bool {
+  @holes == other.holes
+    and @hole_index == other.hole_index
+    and @criteria == other.criteria
+    and @found == other.found
+    and @cursors == other.cursors
+    and @full_bar == other.full_bar
+}
+
 // Call this after each key and each resize, to keep the active cursor on the screen.
-pub fn App.follow_cursor(edit self, rows: Size) { @viewport.follow(@cursors.depth(), rows) }
+pub fn App.follow_cursor(edit self, rows: Size) {
+  claim @differs_only_in_view(old self)
+  claim @viewport.rows == rows and 0 <= @viewport.row_of(@cursors.depth()) < rows
+
+  @viewport.follow(@cursors.depth(), rows)
+}
 
 pub fn App.switch_cursor(edit self) { @cursors.switch() }
 
 pub fn App.move_rows(edit self, direction: Direction, rows: Size) {
+  require rows > 0
+
   @cursors.move_to(
     cursors.rows_from(@cursors.depth(), direction, rows, @viewport.scale(), @hole().span)
   )
@@ -130,13 +157,29 @@ pub fn App.select_stretch(edit self, direction: Direction) {
   @viewport.center((span.top + span.bottom) / 2)
 }
 
-pub fn App.zoom_in(edit self) { @viewport.zoom_in(@cursors.depth()) }
+pub fn App.zoom_in(edit self) {
+  claim @differs_only_in_view(old self)
 
-pub fn App.zoom_out(edit self) { @viewport.zoom_out(@cursors.depth()) }
+  @viewport.zoom_in(@cursors.depth())
+}
 
-pub fn App.fit_hole(edit self) { @viewport.fit_hole() }
+pub fn App.zoom_out(edit self) {
+  claim @differs_only_in_view(old self)
 
-pub fn App.fit_cursors(edit self) { @viewport.fit_span(@cursors.span()) }
+  @viewport.zoom_out(@cursors.depth())
+}
+
+pub fn App.fit_hole(edit self) {
+  claim @differs_only_in_view(old self)
+
+  @viewport.fit_hole()
+}
+
+pub fn App.fit_cursors(edit self) {
+  claim @differs_only_in_view(old self)
+
+  @viewport.fit_span(@cursors.span())
+}
 
 pub fn App.value_of(self, field: Field) -> Int {
   match field {
@@ -157,8 +200,12 @@ pub fn App.range_of(self, field: Field) -> (Int, Int) {
   }
 }
 
-// The value has to be in the field's range.
 pub fn App.set(edit self, field: Field, value: Int) {
+  require @range_of(field).0 <= value <= @range_of(field).1
+  claim every other: Field {
+    @value_of(other) == if other == field { value } else { (old self).value_of(other) }
+  }
+
   match field {
     :cursor_a => @cursors = Cursors { ..@cursors, a: value, active: :a }
     :cursor_b => @cursors = Cursors { ..@cursors, b: value, active: :b }

@@ -16,7 +16,7 @@ type RowCount = Size where it >= 1
 // `zoom` is a position in `scales`, or none to fit the whole hole. `first_band` is the band in the
 // top row.
 pub type Viewport {
-  hole: Span,
+  pub readonly hole: Span,
   pub readonly rows: RowCount = 1,
   zoom: Size? = none,
   first_band: Int = 0,
