@@ -3,7 +3,7 @@ import ./cursors { Cursors, Direction }
 import ./fields { Field }
 import ./holes { Hole }
 import ./search { find_stretches }
-import ./stretches { Criteria, Stretch }
+import ./stretches { Criteria, Stretch, are_apart }
 import ./units { Grade }
 import ./viewport { Viewport }
 
@@ -24,6 +24,7 @@ pub type App {
   // from earlier criteria.
   claim @found.value == find_stretches(@holes.value[@hole_index], @criteria)
   claim every stretch in @found.value { stretch.meets(@holes.value[@hole_index], @criteria) }
+  claim are_apart(@found.value)
 
   // The strips and the cursors are those of the hole that's open.
   claim @viewport.hole == @holes.value[@hole_index].span

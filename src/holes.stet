@@ -2,7 +2,7 @@
 import ./blends { Blend }
 import ./pieces { Piece, align, covers, in_order, is_cut_from, is_possible }
 import ./spans { Span }
-import ./tables { Table }
+import ./tables { Interval, Table }
 import ./units { Grade, Length }
 
 // The rock types don't cut the pieces, so how finely they were logged can't change a grade.
@@ -76,13 +76,47 @@ pub fn Hole.blend(self, span: Span) -> Blend {
   total
 }
 
+spec fn rock_length(rows: [Interval<Text>], rock: Text, span: Span) -> Int {
+  rows.sum(row => if row.value == rock { row.span.overlap(span) } else { 0 })
+}
+
 // Returns the drilled length of each rock type in the span, the longest first. A tie goes to the
 // one that's higher in the hole.
 pub fn Hole.rocks_in(self, span: Span) -> List<RockLength> {
+  claim every entry in result {
+    entry.length > 0 and entry.length == rock_length(@rocks.intervals, entry.rock, span)
+  }
+
+  claim every rock: Text {
+    if rock_length(@rocks.intervals, rock, span) > 0 {
+      any entry in result { entry.rock == rock }
+    }
+  }
+
+  claim every i in 0..result.size {
+    every j in 0..i {
+      result[j].rock != result[i].rock and result[j].length >= result[i].length
+    }
+  }
+
   var lengths = Map<Text, Int>()
-  for interval in @rocks.intervals[@rocks.first_below(span.top)..] {
+  first = @rocks.first_below(span.top)
+  prove every interval in @rocks.intervals[..first] { interval.span.overlap(span) == 0 }
+  for at in first..@rocks.intervals.size {
+    invariant every rock: Text {
+      (lengths.get(rock) else 0) == rock_length(@rocks.intervals[..at], rock, span)
+    }
+
+    invariant every _, length in lengths { length > 0 }
+
+    interval = @rocks.intervals[at]
     length = interval.span.overlap(span)
-    if length == 0 { break }
+    if length == 0 {
+      prove every below in @rocks.intervals[at..] { below.span.overlap(span) == 0 }
+      prove every rock: Text { rock_length(@rocks.intervals[at..], rock, span) == 0 }
+      break
+    }
+
     if interval.value is some(rock) { lengths.get_or_insert(rock, 0) += length }
   }
 

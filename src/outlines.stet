@@ -1,6 +1,6 @@
 // How the stretches are marked in one row of the strips.
 import ./spans { Span }
-import ./stretches { Stretch }
+import ./stretches { Stretch, are_apart }
 import ./units { meters, percent }
 
 // The sides of the outline, and what's written beside it.
@@ -17,6 +17,9 @@ table sides(is_shared: Bool, comes_from_above: Bool, goes_below: Bool) -> (Str, 
 // Returns none if no stretch is in the band. A stretch is labeled where it begins, or in the top
 // row if it began above the screen.
 pub fn outline_of(stretches: [Stretch], band: Span, is_top_row: Bool) -> Outline? {
+  proved require are_apart(stretches) and band.length() > 0
+  claim (result is not none) == any stretch in stretches { stretch.span.overlap(band) > 0 }
+
   first = stretches.partition_point(stretch => stretch.span.bottom <= band.top)
   end = stretches.partition_point(stretch => stretch.span.top < band.bottom)
   if first >= end { return none }

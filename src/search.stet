@@ -4,7 +4,7 @@
 // It takes n log n steps for n pieces, so that it can run again as a criterion is stepped.
 import ./holes { Hole }
 import ./pieces { Piece }
-import ./stretches { Criteria, Stretch, ore, waste }
+import ./stretches { Criteria, Stretch, are_apart, ore, waste }
 
 // The pieces from `first` up to `end`.
 data Range { first: Size, end: Size }
@@ -154,7 +154,7 @@ fn best_ranges(pieces: [Piece], zone: Range, criteria: Criteria) -> List<Range> 
 // The search only proposes. Each stretch is checked here, so a slip in it can't outline a bad one.
 pub fn find_stretches(hole: Hole, criteria: Criteria) -> List<Stretch> {
   claim every stretch in result { stretch.meets(hole, criteria) }
-  claim every i in 1..result.size { result[i - 1].span.bottom <= result[i].span.top }
+  claim are_apart(result)
 
   ranges = zones(hole.pieces, criteria).flat_map(zone => best_ranges(hole.pieces, zone, criteria))
   var found = List<Stretch>()

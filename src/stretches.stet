@@ -132,6 +132,14 @@ pub spec fn Stretch.meets(self, hole: Hole, criteria: Criteria) -> Bool {
     and has_run_of(hole.pieces[@first..@end], criteria.grade, @longest_waste)
 }
 
+// They go down the hole, and no depth is in two of them.
+pub spec fn are_apart(stretches: [Stretch]) -> Bool {
+  every i in 0..stretches.size {
+    stretches[i].span.top < stretches[i].span.bottom
+      and every j in i + 1..stretches.size { stretches[i].span.bottom <= stretches[j].span.top }
+  }
+}
+
 // Returns those pieces as a stretch, or none if they miss a criterion or don't begin and end in
 // ore.
 pub fn Stretch.of(hole: Hole, first: Size, end: Size, criteria: Criteria) -> Stretch? {

@@ -53,8 +53,20 @@ pub fn Viewport.span_of(self, row: Int) -> Span? { band(@hole, @scale(), @first_
 // The result is off the screen if the depth is.
 pub fn Viewport.row_of(self, depth: Depth) -> Int { depth / @scale() - @first_band }
 
+// However it's zoomed or scrolled, each centimeter of the hole is in its own row and no other.
+pub proof fn rows_cover_the_hole(viewport: Viewport, depth: Depth, row: Int) {
+  require viewport.hole.top <= depth < viewport.hole.bottom
+  claim if viewport.row_of(depth) returns own_row and viewport.span_of(row) returns shown {
+    (shown is some(span) and span.top <= depth < span.bottom) == (row == own_row)
+  }
+}
+
 // Takes the screen's height, and scrolls as little as it can to show `depth`.
 pub fn Viewport.follow(edit self, depth: Depth, rows: RowCount) {
+  // The top row is in the hole, and all of the hole is on the screen unless the user zoomed in.
+  claim @row_of(@hole.top) <= 0 <= @row_of(@hole.bottom)
+  claim if @zoom is none { @row_of(@hole.top) == 0 and @row_of(@hole.bottom) < rows }
+
   @rows = rows
   scale = @scale()
   showing_depth = @first_band.clamp(depth / scale - rows + 1, depth / scale)
