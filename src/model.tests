@@ -19,7 +19,7 @@ const rock_names: List<Text?> = [none, "Tuff", "Tuff", "Skarn", "Skarn", "Vein, 
 // With few grades, ties and blends that sit exactly on a limit are common.
 const grades: List<Grade?> = [none, 0, 0, 2000, 4999, 5000, 5000, 6000, 8000, 14_003, 90_000]
 
-fn pick<T: Copy>(edit rng: Rng, choices: [T]) -> T { choices[rng.below(choices.size)] }
+pub fn pick<T: Copy>(edit rng: Rng, choices: [T]) -> T { choices[rng.below(choices.size)] }
 
 // Returns intervals that fit in `length` below `top`, and sometimes leave a gap.
 fn random_intervals(edit rng: Rng, top: Depth, length: Length) -> List<(Depth, Depth)> {

@@ -151,9 +151,16 @@ fn misfit(column: Str, cell: Str, expected: Str) -> Problem {
 }
 
 fn table_of<T: Owned + Copy>(rows: [Row<T>]) -> Table<T> {
+  // No row is dropped, repeated or changed.
+  claim if succeeds {
+    is_permutation(result.intervals, rows.map(row => row.interval))
+  }
+
   sorted = rows.sorted_by(row => row.interval.span.top)
   var built = Table.new<T>()
   for at, row in sorted {
+    invariant built.intervals == sorted[..at].map(each => each.interval)
+
     if not built.add(row.interval) {
       fail Problem {
         message: "line {row.line}: its depths overlap those on line {sorted[at - 1].line}",

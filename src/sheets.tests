@@ -1,3 +1,7 @@
+import random { Rng }
+import ./exports { Cells, Export, decimal, exports_of, random_holes }
+import ./model { pick }
+
 fn grades_problem(text: Str) -> Text {
   _ = read_grades(text) catch problem { return problem.message }
   ""
@@ -79,3 +83,92 @@ test "a run can't give more core than its length" {
 }
 
 test "no text makes the reader panic" (rows: Text) { _ = grades_problem("from,to,cu\n{rows}") }
+
+fn rows_of<T: Copy>(sheet: Sheet<T>, hole: Str) -> List<(Depth, Depth, T?)> {
+  sheet.table_for(hole).intervals.map(row => (row.span.top, row.span.bottom, row.value))
+}
+
+test "tables are read back exactly, however they were written" (seed: u32) {
+  var rng = random.new(seed)
+  for _ in 0..4 {
+    holes = random_holes(edit rng, 60 + rng.below(300))
+    texts = exports_of(edit rng, holes).map(export => export.write(edit rng).0)
+    (rocks, grades, runs) = (read_rocks(texts[0]), read_grades(texts[1]), read_recovery(texts[2]))
+    expect holes_of(rocks, grades, runs).size == holes.size
+    for hole in holes {
+      expect rows_of(rocks, hole.name) == hole.tables.rocks
+      expect rows_of(grades, hole.name) == hole.tables.assays
+      expect rows_of(runs, hole.name) == hole.tables.runs
+    }
+  }
+}
+
+fn problem_with(export: Export, text: Str) -> Text {
+  {
+    match export.column {
+      "rock" => _ = read_rocks(text)
+      "cu" => _ = read_grades(text)
+      else => _ = read_recovery(text)
+    }
+  } catch problem {
+    return problem.message
+  }
+
+  "it was accepted"
+}
+
+type Mistake =
+  | bad_top
+  | bad_bottom
+  | no_length
+  | upside_down
+  | bad_value
+  | no_hole
+  | extra_cell
+  | stray_quote
+
+const bad_numbers: List<Text> = [
+  "-0.01", "-99", "<0.01", "NS", "1,5", "1 000", "0.00001", "1.2.3", "20000.01", ".",
+]
+
+test "a mistake in any row is refused with that row's line" (seed: u32) {
+  mistake = each(Mistake.all)
+  var rng = random.new(seed)
+  holes = random_holes(edit rng, 120)
+  var export = pick(edit rng, exports_of(edit rng, holes)[Int(mistake is :bad_value)..])
+  at = rng.below(export.rows.size)
+  if mistake is :no_hole and not export.has_holes {
+    export.has_holes = true
+    for edit each in export.rows { each.hole = "A" }
+  }
+
+  edit row = export.rows[at]
+  match mistake {
+    :bad_top => row.from = pick(edit rng, bad_numbers + ["", "0.005"])
+    :bad_bottom => row.to = pick(edit rng, bad_numbers + ["", "0.005"])
+    :no_length => row.to = row.from
+    :upside_down => swap(edit row.from, edit row.to)
+    :bad_value => row.value = pick(edit rng, bad_numbers + ["100.0001"])
+    :no_hole => row.hole = ""
+    :extra_cell => row.extra.push("5")
+    :stray_quote => row.extra.push("2\"")
+  }
+
+  (text, lines) = export.write(edit rng)
+  expect problem_with(export, text).starts_with("line {lines[at]}: ")
+}
+
+test "one centimeter in two rows is refused with both of their lines" (seed: u32) {
+  var rng = random.new(seed)
+  holes = random_holes(edit rng, 120)
+  var export = pick(edit rng, exports_of(edit rng, holes))
+  first = rng.below(export.rows.size)
+  row = export.rows[first]
+  (top, bottom) = (read_meters("from", row.from), read_meters("to", row.to))
+  depth = pick<Int>(edit rng, [top, bottom - 1])
+  export.rows.push(Cells { ..row, from: decimal(depth, 2), to: decimal(depth + 1, 2), value: "" })
+
+  (text, lines) = export.write(edit rng)
+  expect problem_with(export, text)
+    == "line {lines[lines.size - 1]}: its depths overlap those on line {lines[first]}"
+}

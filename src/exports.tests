@@ -1,0 +1,111 @@
+// Writes tables as CSV, in the many ways that a spreadsheet or a laboratory might.
+import random { Rng }
+import ./model { Tables, pick }
+import ./units { Depth }
+
+pub data NamedTables { name: Text, tables: Tables }
+
+// One hole may have no name, and its files then have no hole column.
+pub fn random_holes(edit rng: Rng, length: Int) -> List<NamedTables> {
+  names: List<List<Text>> = [[""], ["DH 1"], ["DH-2", "dh-2"], ["7", "07", "North, old"]]
+  pick(edit rng, names).map(name => NamedTables { name, tables: Tables.random(edit rng, length) })
+}
+
+// A row as it's typed. `extra` has any cells beyond the header's.
+pub data Cells { hole: Text, from: Text, to: Text, value: Text, extra: List<Text> = [] }
+
+// A file's rows, in any order. `column` is the heading of their values.
+pub data Export { column: Text, has_holes: Bool, rows: List<Cells> }
+
+// Writes `units` with a point before its last `places` digits.
+pub fn decimal(units: Int, places: Int) -> Text {
+  "{units / 10.pow(places)}.{(units % 10.pow(places)).zero_pad(places)}"
+}
+
+fn spelling(edit rng: Rng, units: Int, places: Int) -> Text {
+  plain = decimal(units, places)
+  pick(edit rng, [plain, plain.without_trailing_zeros(), "{plain}00", "0{plain}"])
+}
+
+fn cells_of(edit rng: Rng, hole: Str, top: Depth, bottom: Depth, value: Text?) -> Cells {
+  Cells {
+    hole,
+    from: spelling(edit rng, top, 2),
+    to: spelling(edit rng, bottom, 2),
+    value: value else "",
+  }
+}
+
+// Returns the rocks, the grades and the recovery.
+pub fn exports_of(edit rng: Rng, holes: [NamedTables]) -> List<Export> {
+  var rocks = List<Cells>(), grades = List<Cells>(), recovery = List<Cells>()
+  for hole in holes {
+    for (top, bottom, rock) in hole.tables.rocks {
+      rocks.push(cells_of(edit rng, hole.name, top, bottom, rock))
+    }
+
+    for (top, bottom, grade) in hole.tables.assays {
+      value = grade.map(units => spelling(edit rng, units, 4))
+      grades.push(cells_of(edit rng, hole.name, top, bottom, value))
+    }
+
+    for (top, bottom, core) in hole.tables.runs {
+      value = core.map(units => spelling(edit rng, units, 2))
+      recovery.push(cells_of(edit rng, hole.name, top, bottom, value))
+    }
+  }
+
+  has_holes = holes[0].name != ""
+  var exports: List<Export> = [
+    Export { column: "rock", has_holes, rows: rocks },
+    Export { column: "cu", has_holes, rows: grades },
+    Export { column: "recovered", has_holes, rows: recovery },
+  ]
+  for edit export in exports { rng.shuffle(edit export.rows) }
+  exports
+}
+
+const notes: List<Text> = ["", "", "", "12", "1,5", "soft; wet; red", "a|b", "a\tb", "two\nlines"]
+
+fn typed(edit rng: Rng, cell: Str, separator: Str) -> Text {
+  padded = if rng.below(6) == 0 { " {cell} " } else { Text(cell) }
+  needs_quotes = cell.contains(separator) or cell.contains("\"") or cell.contains("\n")
+  if needs_quotes or rng.below(6) == 0 {
+    "\"" + padded.replace("\"", "\"\"") + "\""
+  } else {
+    padded
+  }
+}
+
+// Returns the file's text, and the line where each row begins.
+pub fn Export.write(self, edit rng: Rng) -> (Text, List<Int>) {
+  separator = pick<Text>(edit rng, [",", ",", ";", "\t", "|"])
+  line_end = pick<Text>(edit rng, ["\n", "\r\n"])
+  var order: List<Int> = [0, 1, 2]
+  if @has_holes { order.push(3) }
+  if rng.below(2) == 0 { order.push(4) }
+  rng.shuffle(edit order)
+
+  headings: List<Text> = [
+    "from",
+    "To",
+    @column.upper_ascii(),
+    "Hole",
+    pick<Text>(edit rng, ["note", "note; by, on", ""]),
+  ]
+  var text = pick<Text>(edit rng, ["", "\u{feff}"]), lines = List<Int>()
+  text += order.map(at => typed(edit rng, headings[at], separator)).join(separator)
+  for row in @rows {
+    text += line_end
+    if rng.below(10) == 0 {
+      text += separator.repeat(rng.below(2) * (order.size - 1)) + line_end
+    }
+
+    lines.push(text.count("\n") + 1)
+    cells: List<Text> = [row.from, row.to, row.value, row.hole, pick(edit rng, notes)]
+    text += (order.map(at => typed(edit rng, cells[at], separator)) + row.extra).join(separator)
+  }
+
+  if rng.below(2) == 0 { text += line_end }
+  (text, lines)
+}
