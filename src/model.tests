@@ -230,3 +230,20 @@ pub fn Model.longest_without_ore(self, top: Int, bottom: Int, chosen: Grade) -> 
 
   longest
 }
+
+// Returns the number in units of its last place, or none unless that's a whole number up to `most`.
+// It only knows what a few characters can spell.
+pub fn plain_number(text: Str, places: Int, most: Int) -> Int? {
+  (number, exponent) = text.cut('e')
+  unsigned = number.strip_prefix("-") else number.strip_prefix("+") else number
+  (whole, after_point) = unsigned.cut('.')
+  fraction = after_point else ""
+  var units = Int(try "{whole}{fraction}".parse_digits(10))
+  shift = places - fraction.size + try (exponent else "0").to_int()
+  for _ in 0..shift.abs() {
+    if units > most and shift > 0 or units % 10 != 0 and shift < 0 { return none }
+    units = if shift > 0 { units * 10 } else { units / 10 }
+  }
+
+  if units > most or units > 0 and number.starts_with("-") { none } else { units }
+}

@@ -1,6 +1,6 @@
 import random { Rng }
-import ./exports { Cells, Export, decimal, exports_of, random_holes }
-import ./model { pick }
+import ./exports { Cells, decimal, exports_of, random_holes }
+import ./model { pick, plain_number }
 
 fn grades_problem(text: Str) -> Text {
   _ = read_grades(text) catch problem { return problem.message }
@@ -103,9 +103,9 @@ test "tables are read back exactly, however they were written" (seed: u32) {
   }
 }
 
-fn problem_with(export: Export, text: Str) -> Text {
+fn problem_with(column: Str, text: Str) -> Text {
   {
-    match export.column {
+    match column {
       "rock" => _ = read_rocks(text)
       "cu" => _ = read_grades(text)
       else => _ = read_recovery(text)
@@ -155,7 +155,7 @@ test "a mistake in any row is refused with that row's line" (seed: u32) {
   }
 
   (text, lines) = export.write(edit rng)
-  expect problem_with(export, text).starts_with("line {lines[at]}: ")
+  expect problem_with(export.column, text).starts_with("line {lines[at]}: ")
 }
 
 test "one centimeter in two rows is refused with both of their lines" (seed: u32) {
@@ -169,6 +169,58 @@ test "one centimeter in two rows is refused with both of their lines" (seed: u32
   export.rows.push(Cells { ..row, from: decimal(depth, 2), to: decimal(depth + 1, 2), value: "" })
 
   (text, lines) = export.write(edit rng)
-  expect problem_with(export, text)
+  expect problem_with(export.column, text)
     == "line {lines[lines.size - 1]}: its depths overlap those on line {lines[first]}"
+}
+
+type PlainReading = rows(List<(Int, Int, Int?)>) | bad_line(Int) | overlap
+
+// Reads the rows of a recovery table that has no quotes, without the code's help.
+fn plain_reading(body: Str) -> PlainReading {
+  var rows = List<(Int, Int, Int?)>()
+  for at, line in body.lines() {
+    cells = line.split(',').map(cell => Text(cell.trim()))
+    if line.is_empty() or cells == ["", "", ""] { continue }
+    numbers = cells.map(cell => plain_number(cell, 2, 2_000_000))
+    [some(top), some(bottom), core] = numbers else return :bad_line(at + 2)
+    is_unreadable = core is none and cells[2] != ""
+    if is_unreadable or bottom <= top or (core else 0) > bottom - top { return :bad_line(at + 2) }
+    rows.push((top, bottom, core))
+  }
+
+  rows.sort_by(row => row.0)
+  for at in 1..rows.size {
+    if rows[at].0 < rows[at - 1].1 { return :overlap }
+  }
+
+  :rows(rows)
+}
+
+test "a table with typing errors is read as it now stands, or refused with its line" {
+  var rng = random.new(1), accepted = 0
+  for _ in 0..5000 {
+    var typed = copy "0,3.05,2.9\n10,12.5,\n3.05,6,0\n120,130.25,10\n".bytes
+    for _ in 0..=rng.below(3) {
+      if rng.below(3) > 0 { _ = typed.remove(rng.below(typed.size)) }
+      if rng.below(3) > 0 {
+        typed.insert(rng.below(typed.size + 1), pick(edit rng, "01259.,- \n<;".bytes))
+      }
+    }
+
+    body = typed.utf8() else panic("it's all ASCII")
+    text = "from,to,recovered\n{body}"
+    match plain_reading(body) {
+      :rows(rows) => {
+        expect rows_of(read_recovery(text), "")
+            .map(row => (Int(row.0), Int(row.1), row.2.map(core => Int(core))))
+          == rows
+        accepted += 1
+      }
+      :bad_line(line) => expect problem_with("recovered", text).starts_with("line {line}: ")
+      :overlap =>
+        expect problem_with("recovered", text).contains(": its depths overlap those on line ")
+    }
+  }
+
+  expect 500 < accepted < 4500
 }

@@ -1,3 +1,5 @@
+import ./model { plain_number }
+
 test "meters are read to the centimeter" {
   expect parse_meters("12.34") == 1234 and parse_meters("7") == 700
   expect parse_meters("0.500") == 50 and parse_meters("20000") == max_depth
@@ -22,4 +24,18 @@ test "a code for a missing sample isn't a grade" {
 
 test "a grade is shown rounded down" {
   expect percent(4999) == "0.499" and percent(5000) == "0.500" and percent(0) == "0.000"
+}
+
+test "every short text is read as just the number that it spells, or refused" {
+  var texts: List<Text> = [""], numbers = 0
+  for _ in 0..5 {
+    texts = texts.flat_map(text => "027.-+e, ".char_list().map(char => "{text}{char}"))
+    for text in texts {
+      expect parse_meters(text) == plain_number(text, 2, 2_000_000)
+      expect parse_percent(text) == plain_number(text, 4, 1_000_000)
+      if parse_meters(text) is not none { numbers += 1 }
+    }
+  }
+
+  expect numbers > 1000
 }
