@@ -31,8 +31,10 @@ Options is cli.Cli { rocks as "ROCKS", grades as "GRADES", recovery as "RECOVERY
 const time_to_stop = 5s
 
 fn load<T: Owned>(file: cli.File, read: fn(Str) -> Sheet<T> fails Problem) -> Sheet<T> {
-  text = io.read_text(file.path()) catch e { fail Problem { message: "{e.unquoted()}" } }
-  read(text) catch problem { fail Problem { message: "{file.text()}: {problem.message}" } }
+  contents = io.read(file.path()) catch e { fail Problem { message: "{e.unquoted()}" } }
+  read(sheets.text_of(contents)) catch problem {
+    fail Problem { message: "{file.text()}: {problem.message}" }
+  }
 }
 
 fn load_holes(options: Options) -> List<Hole> {

@@ -52,6 +52,15 @@ test "a bad table is named with its line, before the screen opens" {
   expect Log.lines == ["striplog: grades.csv: line 3: its depths overlap those on line 2"]
 }
 
+test "a file in another encoding is refused with its line" {
+  run_as_written()
+
+  // This is how a spreadsheet on Windows saves Pórfido.
+  Fs.files["rocks.csv"] = concat(["from,to,rock\r\n0,4,Skarn\r\n4,12,P", [u8(0xf3)], "rfido\r\n"])
+  expect main() == 1
+  expect Log.lines == ["striplog: rocks.csv: line 3: it isn't UTF-8, so save the file as CSV UTF-8"]
+}
+
 test "a file that's missing is named" {
   run_as_written()
   _ = Fs.files.swap_remove("recovery.csv")

@@ -14,6 +14,13 @@ pub type Sheet<T> { by_hole: Map<Text, Table<T>> }
 
 data Row<T> { line: Size, interval: Interval<T> }
 
+pub fn text_of(contents: [u8]) -> Str {
+  if contents.utf8() is some(text) { return text }
+  at = contents.split('\n').list().find_where(line => line.utf8() is none)
+    else panic("a line break is never inside a character")
+  fail Problem { message: "line {at + 1}: it isn't UTF-8, so save the file as CSV UTF-8" }
+}
+
 pub fn read_rocks(text: Str) -> Sheet<Text> { read_sheet(text, "rock", (cell, _) => Text(cell)) }
 
 pub fn read_grades(text: Str) -> Sheet<Grade> {
