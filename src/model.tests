@@ -87,6 +87,7 @@ pub fn Tables.boundaries(self) -> List<Int> {
 
 // `assay` and `run` are positions in their tables. `is_recovered` is none if it wasn't logged.
 data Centimeter {
+  rock: Text? = none,
   assay: Size? = none,
   run: Size? = none,
   grade: Grade? = none,
@@ -99,6 +100,10 @@ pub fn Model.new(tables: Tables) -> Model {
   depths = tables.boundaries()
   top = depths[0]
   var centimeters = List.filled(depths[depths.size - 1] - top, Centimeter {})
+  for (from, to, rock) in tables.rocks {
+    for edit each in centimeters[from - top..to - top] { each.rock = rock }
+  }
+
   for assay, (from, to, grade) in tables.assays {
     for edit each in centimeters[from - top..to - top] { (each.assay, each.grade) = (assay, grade) }
   }
@@ -134,6 +139,13 @@ pub fn Model.blend(self, top: Int, bottom: Int) -> Blend {
   }
 
   total
+}
+
+// Returns each rock type's length, the longest first, and then the highest in the hole.
+pub fn Model.rocks(self, top: Int, bottom: Int) -> List<(Text, Int)> {
+  var lengths = Map<Text, Int>()
+  for each in @centimeters[top - @top..bottom - @top] { lengths.increment(each.rock else continue) }
+  lengths.map((rock, length) => (Text(rock), length)).sorted_by(entry => -entry.1)
 }
 
 // Depths that lie in the same assay and the same drill run.
