@@ -4,11 +4,12 @@ import extra/term_ui as ui
 import extra/tui { Frame }
 import ./app { App }
 import ./exports { NamedTables, decimal, exports_of, random_holes }
-import ./model { Model, random_criteria }
+import ./model { Model, pick, random_criteria }
 import ./pictures { Expected, scale_of }
 import ./search { find_stretches }
 import ./sheets
 import ./stretches { Criteria }
+import ./units
 import ./view { Screen }
 
 type Viewer { screen: Screen, session: ui.Session }
@@ -74,5 +75,131 @@ test "at every scale, each row and the blend between the cursors are what the fi
     expected.check(viewer.press("{key}"))
     viewer.session.resize(random_size(edit rng))
     expected.check(viewer.press(""))
+  }
+}
+
+// What a user who has read README.md expects of the keys.
+type User { holes: List<NamedTables>, hole: Size = 0, expected: Expected, is_on_b: Bool = false }
+
+type Action =
+  | type_criterion
+  | step_criterion
+  | undo_steps
+  | change_hole
+  | select_stretch
+  | type_cursor
+  | switch_cursor
+  | move_cursor
+  | zoom
+
+const up = "\x1b[A"
+const down = "\x1b[B"
+
+fn User.depth(self) -> Int {
+  if @is_on_b { @expected.b } else { @expected.a }
+}
+
+fn User.move_to(edit self, depth: Int) {
+  inside = depth.clamp(@expected.model.top, @expected.model.bottom())
+  if @is_on_b { @expected.b = inside } else { @expected.a = inside }
+}
+
+fn User.choose(edit self, criteria: Criteria) {
+  @expected = Expected { ..opened(@holes[@hole], criteria), a: @expected.a, b: @expected.b }
+}
+
+fn User.select_stretch(edit self, is_next: Bool) {
+  spans = @expected.stretches.map(stretch => (Int(stretch.span.top), Int(stretch.span.bottom)))
+  if spans.is_empty() { return }
+  selected = spans.find((min(@expected.a, @expected.b), max(@expected.a, @expected.b)))
+  at = if selected is some(current) {
+    (current + if is_next { 1 } else { -1 }).floor_mod(spans.size)
+  } else if is_next {
+    spans.find_where(span => span.1 > @depth()) else 0
+  } else {
+    spans.find_last_where(span => span.0 < @depth()) else spans.size - 1
+  }
+
+  (@expected.a, @expected.b) = spans[at]
+  @is_on_b = false
+}
+
+// Returns the keys for an action, and updates what they should show.
+fn User.act(edit self, edit rng: Rng, scale: Int) -> Text {
+  (was, wanted) = (@expected.criteria, random_criteria(edit rng))
+  match pick(edit rng, Action.all) {
+    :type_criterion => {
+      (keys, criteria) = pick<(Text, Criteria)>(edit rng, [
+        ("g{decimal(wanted.grade, 4)}\r", Criteria { ..was, grade: wanted.grade }),
+        ("l{decimal(wanted.min_length, 2)}\r", Criteria { ..was, min_length: wanted.min_length }),
+        ("w{decimal(wanted.max_waste, 2)}\r", Criteria { ..was, max_waste: wanted.max_waste }),
+      ])
+      @choose(criteria)
+      keys
+    }
+    :step_criterion => {
+      (arrow, sign) = pick<(Text, Int)>(edit rng, [(up, 1), (down, -1)])
+      (key, criteria) = pick<(Text, Criteria)>(edit rng, [
+        ("g", Criteria { ..was, grade: max(was.grade + 500 * sign, 0) }),
+        ("l", Criteria { ..was, min_length: max(was.min_length + 100 * sign, 0) }),
+        ("w", Criteria { ..was, max_waste: max(was.max_waste + 50 * sign, 0) }),
+      ])
+      @choose(criteria)
+      "{key}{arrow}\r"
+    }
+    :undo_steps => {
+      steps = pick<Text>(edit rng, [up, down]).repeat(rng.below(3))
+      "{pick(edit rng, "glw".char_list())}{steps}\x1b"
+    }
+    :change_hole => {
+      (key, places) = pick<(Text, Int)>(edit rng, [("]", 1), ("[", -1)])
+      if @holes.size > 1 {
+        @hole = (@hole + places).floor_mod(@holes.size)
+        (@expected, @is_on_b) = (opened(@holes[@hole], was), false)
+      }
+
+      key
+    }
+    :select_stretch => {
+      is_next = rng.below(2) == 0
+      @select_stretch(is_next)
+      if is_next { "n" } else { "p" }
+    }
+    :type_cursor => {
+      @is_on_b = rng.below(2) == 0
+      @move_to(random_depth(edit rng, @expected.model))
+      "{if @is_on_b { "b" } else { "a" }}{decimal(@depth(), 2)}\r"
+    }
+    :switch_cursor => {
+      @is_on_b = not @is_on_b
+      "\t"
+    }
+    :move_cursor => {
+      (depth, boundaries) = (@depth(), @holes[@hole].tables.boundaries())
+      (key, goal) = pick<(Text, Int)>(edit rng, [
+        (up, (depth - 1).floor_div(scale) * scale),
+        (down, (depth / scale + 1) * scale),
+        ("\x1b[D", boundaries.last_where(each => each < depth) else depth),
+        ("\x1b[C", boundaries.first_where(each => each > depth) else depth),
+        ("\x1b[H", 0),
+        ("\x1b[F", units.max_depth),
+      ])
+      @move_to(goal)
+      key
+    }
+    :zoom => "{pick(edit rng, "++-zf".char_list())}"
+  }
+}
+
+test "after any keys, the screen has all that a fresh search of the open hole finds" (seed: u32) {
+  var rng = random.new(seed)
+  criteria = random_criteria(edit rng)
+  var (viewer, holes) = open_random_holes(edit rng, criteria)
+  var user = User { holes, expected: opened(holes[0], criteria) }, frame = viewer.press("")
+  for _ in 0..25 {
+    frame = viewer.press(user.act(edit rng, scale_of(frame)))
+    expect frame.text()
+      .starts_with(if holes[0].name == "" { "Drill core" } else { holes[user.hole].name })
+    user.expected.check(frame)
   }
 }
