@@ -2,13 +2,20 @@
 import extra/term_ui as ui
 import extra/tui { Style }
 import ./app { App }
+import ./cursors { Cursor }
 import ./fields { Field }
 
-// `original` is the value that Escape puts back.
-pub type Prompt { field: Field, original: Int, typed: Text = "", was_refused: Bool = false }
+// Escape puts back the `original` value, and the cursor that was `active`.
+pub type Prompt {
+  field: Field,
+  original: Int,
+  active: Cursor,
+  typed: Text = "",
+  was_refused: Bool = false,
+}
 
 pub fn Prompt.new(field: Field, app: App) -> Prompt {
-  Prompt { field, original: app.value_of(field) }
+  Prompt { field, original: app.value_of(field), active: app.cursors.active }
 }
 
 // Returns false once the user has closed it.
@@ -34,6 +41,7 @@ pub fn Prompt.show(edit self, edit app: App) -> Bool {
 
   if ui.is_pressed(:escape) {
     app.set(@field, @original)
+    if app.cursors.active != @active { app.switch_cursor() }
     is_open = false
   }
 

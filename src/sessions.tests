@@ -149,7 +149,7 @@ fn User.act(edit self, edit rng: Rng, scale: Int) -> Text {
     }
     :undo_steps => {
       steps = pick<Text>(edit rng, [up, down]).repeat(rng.below(3))
-      "{pick(edit rng, "glw".char_list())}{steps}\x1b"
+      "{pick(edit rng, "abglw".char_list())}{steps}\x1b"
     }
     :change_hole => {
       (key, places) = pick<(Text, Int)>(edit rng, [("]", 1), ("[", -1)])

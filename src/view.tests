@@ -164,6 +164,13 @@ test "the arrows show their effect at once, and Escape undoes it" {
   expect screen_after(small_app(), "w{down.repeat(9)}").contains("waste run ≤ 0.00 m")
 }
 
+test "Escape leaves the same cursor active" {
+  var state = Screen.new(small_app()), session = ui.Session.new((80, 24))
+  session.send_keys("b{up.repeat(each(0, 2))}\x1b", uses_alt: false)
+  _ = session.render((edit provider) => with ui.View = edit provider { state.show() })
+  expect state.app.cursors == small_app().cursors
+}
+
 test "a value that's refused changes nothing, and the prompt stays open" {
   screen = screen_after(small_app(), "a" + each("12.01", "-1", "1.005", "q") + "\r")
   expect screen.contains("enter 0.00 m to 12.00 m") and screen.contains("A 0.00 to B 12.00")
