@@ -101,7 +101,6 @@ pub fn Hole.rocks_in(self, span: Span) -> List<RockLength> {
 
   var lengths = Map<Text, Int>()
   first = @rocks.first_below(span.top)
-  prove every interval in @rocks.intervals[..first] { interval.span.overlap(span) == 0 }
   for at in first..@rocks.intervals.size {
     invariant every rock: Text {
       (lengths.get(rock) else 0) == rock_length(@rocks.intervals[..at], rock, span)

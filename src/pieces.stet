@@ -126,6 +126,7 @@ pub fn align(span: Span, assays: Table<Grade>, runs: Table<Length>) -> List<Piec
 
   var pieces = List<Piece>(), top = span.top
   while top < span.bottom {
+    // The pieces so far cover the hole down to `top`, and have all the core above it.
     invariant span.top <= top <= span.bottom and covers(pieces, Span { top: span.top, bottom: top })
     invariant pieces.sum(piece => piece.core else 0)
       == runs.intervals.sum(run => recovered_above(run, top))

@@ -73,6 +73,7 @@ fn longest_waste(pieces: [Piece], chosen: Grade) -> Int {
   var longest = 0, run = 0
   spec var run_first = 0, longest_first = 0, longest_last = 0
   for at, piece in pieces {
+    // No run so far is longer than `longest`, and none that's still open is longer than `run`.
     invariant run >= 0 and waste_is_within(pieces[..at], chosen, longest)
     invariant every first in 0..at {
       if every between in first + 1..at { has_no_ore(pieces[between], chosen) } {
@@ -80,6 +81,7 @@ fn longest_waste(pieces: [Piece], chosen: Grade) -> Int {
       }
     }
 
+    // Each of the two is the length of a real run.
     invariant 0 <= run_first <= at
       and every between in run_first + 1..at { has_no_ore(pieces[between], chosen) }
     invariant run == pieces[run_first..at].sum(each => not_known_to_be_ore(each, chosen))
@@ -172,11 +174,9 @@ pub proof fn ore_is_never_far(stretch: Stretch, hole: Hole, criteria: Criteria, 
   if gap.length() > 0 {
     first = piece_at(hole, gap.top)
     last = piece_at(hole, gap.bottom - 1)
-    prove stretch.first <= first <= last < stretch.end
     gap_is_waste(hole, criteria.grade, first, last, gap.top, gap.bottom)
     inside = hole.pieces[stretch.first..stretch.end]
     prove is_run(inside, criteria.grade, first - stretch.first, last - stretch.first)
-    prove inside[first - stretch.first..last - stretch.first + 1] == hole.pieces[first..last + 1]
   }
 }
 

@@ -32,7 +32,6 @@ pub proof fn piece_is_its_centimeters(piece: Piece, assays: Table<Grade>, runs: 
   claim Blend.of(piece).is_of(assays, runs, piece.span.top, piece.span.bottom)
 
   (top, bottom) = (piece.span.top, piece.span.bottom)
-  prove every depth in top..bottom { value_at(assays, depth) == piece.grade }
   if runs.intervals.find_where(run => run.span.overlap(piece.span) > 0) is some(at)
       and piece.core is not none {
     run = runs.intervals[at]

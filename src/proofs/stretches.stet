@@ -44,9 +44,10 @@ proof fn part_is_waste(hole: Hole, chosen: Grade, at: Int, top: Int, bottom: Int
 
   if piece.grade is some(grade) and grade >= chosen and piece.core is not none {
     blends.piece_is_its_centimeters(piece, hole.assays, hole.runs)
-    prove every depth in top..bottom { value_at(hole.assays, depth) == piece.grade }
     prove every depth in top..bottom { kind_at(hole.assays, hole.runs, depth) is not :sampled }
     prove length_of(:sampled, hole.assays, hole.runs, top, bottom) == 0
+
+    // So all of the piece's ore has to fit above and below those depths.
     blends.blends_add_up(hole.assays, hole.runs, piece.span.top, top, bottom)
     blends.blends_add_up(hole.assays, hole.runs, piece.span.top, bottom, piece.span.bottom)
   }
