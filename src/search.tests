@@ -34,6 +34,26 @@ test "rich rock goes to the side where it brings in more ore" {
   expect outlined([5, 0, 10, 0, 5, 5], 5, 300, 100) == [(2, 6)]
 }
 
+test "a tie in ore goes to the side with less drilled length" {
+  // The rich meter can carry the poor rock on one side only. One side also lost half a meter.
+  (rich, expected) = each((200, (0, 300)), (250, (250, 550)))
+  rows: List<(Length, Length, Grade)> = [
+    (0, 100, 5),
+    (100, rich, 0),
+    (rich, rich + 100, 10),
+    (rich + 100, 450, 0),
+    (450, 550, 5),
+  ]
+  var tables = Tables {}
+  for (top, bottom, grade) in rows {
+    tables.assays.push((top, bottom, grade))
+    tables.runs.push((top, bottom, 100))
+  }
+
+  found = find_stretches(tables.hole(), Criteria { grade: 5, min_length: 300, max_waste: 150 })
+  expect found.map(stretch => (stretch.span.top, stretch.span.bottom)) == [expected]
+}
+
 test "poor rock isn't added to make up the length" {
   expect outlined([4, 90, 4], 5, 200, 100) == []
 }

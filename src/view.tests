@@ -138,6 +138,16 @@ test "n and p put the cursors around each stretch in turn" {
   expect screen_after(sample_app(), "jjjn").contains("A 92.00 to B 104.00")
 }
 
+test "each stretch shows its own run of waste" {
+  app = app_of(
+    "from,to,rock\n0,30,Skarn",
+    "from,to,cu\n0,4,2\n4,5,0\n5,9,2\n9,15,0\n15,20,2\n20,22.5,0\n22.5,30,2",
+    "from,to,recovered\n0,30,30",
+  )
+  expect screen_after(app, "n").contains("#1, waste run 1.00 m")
+  expect screen_after(app, "nn").contains("#2, waste run 2.50 m")
+}
+
 test "n does nothing when there's no stretch" {
   expect screen_after(small_app(), "n") == screen_after(small_app(), "")
   expect screen_after(small_app(), "").contains("0 stretches")
