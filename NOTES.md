@@ -31,10 +31,17 @@
 - A stretch's label gives its drilled length. Its outline covers each row that it touches, so a
   coarse row's grade can include rock outside it.
 - A stretch ends where an assay or a drill run does. Rock types have no effect on stretches.
+- In a run of waste, a sample is the core that lies in one assay and one drill run. So rich rock
+  with some loss has shorter runs where it was assayed more finely.
 - A bar is yellow at or above the chosen grade, and blue below it. The strip's full width is a
   round grade of at least three times the hole's mean, up to 100%.
 - Column names may be in any case. The names of holes and rock types have to match exactly.
 - Cells may be separated by commas, semicolons, tabs or bars. A decimal mark is always a point.
+- A number may have a sign or an exponent, so `1e2` is 100 and `-0` is 0.
+- A file that isn't UTF-8 is refused with the first line that isn't. If a column is missing, the
+  message names the column and not a line.
+- The list of rock types between the cursors is cut off with … where the screen ends.
+- Escape in a prompt puts back the value, and the cursor that was active.
 - A hole that's missing from a file opens with nothing measured in that strip.
 - Opening another hole keeps the criteria, and resets the cursors and the scale.
 - The exit code is 1 for a file that's refused or no terminal, 2 for a wrong option, and 130 after

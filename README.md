@@ -62,20 +62,43 @@ in any order. Intervals that overlap, and numbers that don't fit, are refused wi
   fewer stretches, and then to less drilled length.
 
 ## What's proved
-- Lining up the assays with the drill runs keeps the total drilled length and the total recovered
-  length, to the centimeter. Each piece has its own assay's grade, and its share of its run's core.
-- A blend's grade is the mean weighted by sampled length, rounded down. It lies between the lowest
-  and the highest grade that was sampled, whatever is missing, and with no sample there's no grade.
-- The sampled length and the copper above and below any depth add up to those across it.
-- At any scale, each centimeter of the hole belongs to exactly one band of depths. Showing one band
-  in each row is only tested.
+The proofs begin with the rows that were read from the files, and end with the numbers that are
+handed to the drawing code. They say nothing about a call that panics.
+
+- **Tables.** Sorting a table keeps every row. Each hole that a file names is listed once, has its
+  own three tables, and reaches over all of their rows.
+- **Splitting.** A hole's pieces keep its drilled length and its recovered length, to the
+  centimeter. Each piece has its own assay's grade, and its share of its run's core.
+- **Lengths.** Between any two depths in a hole, the sampled, lost, unassayed and unlogged lengths
+  are each what the tables say of those centimeters, and they add up to the drilled length. Those
+  above and below any depth add up to those across it. Each rock type's length is exact too.
+- **Loss.** A run loses just what it didn't recover, and any part of it loses its share to within a
+  centimeter, wherever the assays end.
+- **Grades.** A blend's grade is the mean weighted by sampled length, rounded down. It lies between
+  the lowest and the highest grade that was sampled, whatever is missing, and with no sample
+  there's no grade.
+- **The viewer** always holds just the stretches that a fresh search of the open hole would find,
+  with the current criteria.
+- **The scale.** Zooming, fitting and resizing change no stretch, criterion or cursor, and so not
+  the blend between the cursors. At any scale, each centimeter of the hole belongs to exactly one
+  row, and a row has an outline just when a stretch overlaps it.
 
 **Checked on every search:** each stretch meets the grade, the minimum length and the waste limit,
-and none overlap. It's proved that this check lets no other stretch through, and that the viewer
-only holds stretches that passed it for the current hole and criteria. The search itself isn't
-proved, and would panic sooner than return a bad stretch.
+and none overlap. The search itself isn't proved, and would panic sooner than return a bad stretch.
+It's proved that this check passes every good stretch and no other, that a stretch's blend and its
+longest run of waste are exact, and that it never goes further than the waste limit without ore.
 
-**Only tested:** that the search finds the best set (against trying every set, on small holes),
-reading the files, the lengths of rock types, telling lost from unassayed and unlogged core, the
-keys, and all that's drawn. test/largest.py opens a 20 km hole with two million assays, which takes
-under two seconds and about 300 MB.
+**Checked at run time:** that a blend is only asked for inside the hole, and that a cursor or a
+criterion is only set to a value in its range.
+
+**Only tested,** against a model that works a centimeter at a time (src/model.tests), on random
+tables that don't line up and have gaps:
+- That the search finds the best set, or any at all. It's compared with trying every stretch in
+  holes of up to about 150 pieces, and every set in holes of up to 13.
+- That a file's text is read exactly, that a good file is accepted, and that a mistake is refused
+  with its line.
+- What each key does, and all that's drawn. src/sessions.tests follows three tables from their text
+  to the screen, and checks every row and the summary at each scale and after random keys.
+
+The options, the help page and the exit codes are tested by examples. test/largest.py opens a 20 km
+hole with two million assays, which takes under two seconds and about 300 MB.
