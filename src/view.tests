@@ -63,6 +63,17 @@ test "the strips line up by depth" {
   expect row_at(screen, "12.00") == "12.00 end of hole"
 }
 
+test "a new rock type is named, even if its name is cut to look like the one above" {
+  app = app_of(
+    "from,to,rock\n0,4,Quartz monzonite porphyry\n4,12,Quartz monzonite breccia",
+    "from,to,cu\n0,12,0",
+    "from,to,recovered\n0,12,12",
+  )
+  screen = screen_after(app, "")
+  expect row_at(screen, "3.00") == "3.00 ...... 0.000"
+  expect row_at(screen, "4.00") == "4.00 ~~~~~~ Quartz monzo… 0.000"
+}
+
 test "missing core is told apart from a grade of zero" {
   screen = screen_after(small_app(), "")
   expect row_at(screen, "0.00").starts_with("0.00 ...... Tuff 0.000")
