@@ -14,7 +14,11 @@ pub data Tables {
   runs: List<(Depth, Depth, Length?)> = [],
 }
 
-const rock_names: List<Text?> = [none, "Tuff", "Tuff", "Skarn", "Skarn", "Vein, 2\"", "Pórfido"]
+// Some names look alike once they're cut to fit, and some look like the strip's own words.
+const rock_names: List<Text?> = [
+  none, "Tuff", "Tuff", "Skarn", "Skarn", "Vein, 2\"", "Pórfido", "Tuff +", "not logged",
+  "Quartz monzonite porphyry", "Quartz monzonite breccia",
+]
 
 // With few grades, ties and blends that sit exactly on a limit are common.
 const grades: List<Grade?> = [none, 0, 0, 2000, 4999, 5000, 5000, 6000, 8000, 14_003, 90_000]

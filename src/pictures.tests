@@ -74,7 +74,7 @@ pub fn Expected.check(self, frame: Frame) {
   (columns, rows) = (columns_of(lines[2]), lines[3..lines.size - 5])
   first = number(rows[0].text(2, columns.rock), 2)
   expect @model.top <= first <= bottom and (first == @model.top or first % scale == 0)
-  var name_above = ""
+  var rock_above: MainRock? = none
   for at, row in rows {
     band = first / scale + at
     (top, end) = (max(band * scale, first), min((band + 1) * scale, bottom))
@@ -100,21 +100,34 @@ pub fn Expected.check(self, frame: Frame) {
     }
 
     expect row.text(2, columns.rock) == decimal(top, 2)
-    check_rocks(row, columns, @model.rocks(top, end), end - top, edit name_above)
+    check_rocks(row, columns, @model.rocks(top, end), end - top, edit rock_above)
     check_loss(row.text(columns.lost, columns.lost + 6), @model.blend(top, end), end - top)
     @check_grade(row, columns, @model.blend(top, end))
     @check_outline(row, columns, top, end, is_top_row: at == 0)
   }
 }
 
-fn check_rocks(row: Line, columns: Columns, rocks: [(Text, Int)], length: Int, edit above: Text) {
-  var name = "not logged"
+// A row's longest rock type, and whether it shares the row.
+type MainRock = not_logged | logged(Text, Bool)
+
+fn check_rocks(
+  row: Line,
+  columns: Columns,
+  rocks: [(Text, Int)],
+  length: Int,
+  edit above: MainRock?,
+) {
+  var main: MainRock = :not_logged, name = "not logged"
   if rocks.first() is some((rock, longest)) {
-    name = if longest < length { "{rock} +" } else { rock }
+    mark = if longest < length { " +" } else { "" }
+    main = :logged(rock, longest < length)
+    name = tui.truncate(rock, columns.lost - columns.rock - 8 - mark.size) + mark
   }
 
-  expect row.text(columns.rock + 6, columns.lost) == if name == above { "" } else { name }
-  above = name
+  // A blank says that the rock is the same as above, so it has to be, whatever their names look
+  // like on the screen.
+  expect row.text(columns.rock + 6, columns.lost) == if main == above { "" } else { name }
+  above = main
 
   // Each rock type has a pattern of its own, which ends at the cell that's nearest to its share.
   var widths = List<Int>(), logged = 0
