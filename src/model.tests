@@ -16,8 +16,17 @@ pub data Tables {
 
 // Some names look alike once they're cut to fit, and some look like the strip's own words.
 const rock_names: List<Text?> = [
-  none, "Tuff", "Tuff", "Skarn", "Skarn", "Vein, 2\"", "Pórfido", "Tuff +", "not logged",
-  "Quartz monzonite porphyry", "Quartz monzonite breccia",
+  none,
+  "Tuff",
+  "Tuff",
+  "Skarn",
+  "Skarn",
+  "Vein, 2\"",
+  "Pórfido",
+  "Tuff +",
+  "not logged",
+  "Quartz monzonite porphyry",
+  "Quartz monzonite breccia",
 ]
 
 // With few grades, ties and blends that sit exactly on a limit are common.

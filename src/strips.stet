@@ -60,7 +60,7 @@ pub fn draw(edit frame: Frame, app: App) {
   draw_cursor(edit frame, 0, :a, app.cursors.a, app)
   draw_cursor(edit frame, 1, :b, app.cursors.b, app)
 
-  var name_above = ""
+  var rock_above: MainRock? = none
   for band in 0..app.viewport.rows {
     row = band + 1
     span = app.viewport.span_of(band) else break
@@ -74,12 +74,14 @@ pub fn draw(edit frame: Frame, app: App) {
 
     rocks = app.hole().rocks_in(span)
     draw_swatch(edit frame, layout.swatch, row, rocks, span, app)
-    name = rock_name(rocks, span, layout.rock_width)
-    if name != name_above {
-      frame.put(layout.rock, row, name, Style { dim: rocks.is_empty() })
+
+    // A blank means the same rock as above. Different names can look alike once they're cut to fit.
+    rock = main_rock(rocks, span)
+    if band == 0 or rock != rock_above {
+      frame.put(layout.rock, row, rock_name(rock, layout.rock_width), Style { dim: rock is none })
     }
 
-    name_above = name
+    rock_above = rock
 
     blend = app.hole().blend(span)
     draw_loss(edit frame, layout.lost, row, blend)
@@ -141,11 +143,18 @@ fn draw_swatch(
   }
 }
 
-// Names the rock type that fills most of the row, with a + if it doesn't fill all of it.
-fn rock_name(rocks: [RockLength], span: Span, width: Size) -> Text {
-  main = rocks.first() else return "not logged"
-  if main.length == span.length() { return tui.truncate(main.rock, width) }
-  tui.truncate(main.rock, width - 2) + " +"
+// The rock type that has the most length in a row.
+data MainRock { name: Text, fills_row: Bool }
+
+fn main_rock(rocks: [RockLength], span: Span) -> MainRock? {
+  longest = try rocks.first()
+  MainRock { name: longest.rock, fills_row: longest.length == span.length() }
+}
+
+fn rock_name(rock: MainRock?, width: Size) -> Text {
+  main = rock else return "not logged"
+  if main.fills_row { return tui.truncate(main.name, width) }
+  tui.truncate(main.name, width - 2) + " +"
 }
 
 // The bar is rounded up, so that no loss disappears at a coarse scale.
