@@ -30,6 +30,11 @@ test "a spreadsheet's export is read, in any order and with other columns" {
     == [(0, 10_000), (200, 5000)]
 }
 
+test "other columns may share a name" {
+  others = each("method,au,method", "Co,note,CO")
+  expect rows_of(read_grades("from,to,cu,{others}\n0,2,1.5,1,2,3"), "") == [(0, 200, 15_000)]
+}
+
 test "a blank is not a zero" {
   expect read_grades("from,to,cu\n0,1,\n1,2,0").table_for("").intervals.map(row => row.value)
     == [none, 0]
