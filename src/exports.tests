@@ -65,6 +65,9 @@ pub fn exports_of(edit rng: Rng, holes: [NamedTables]) -> List<Export> {
   exports
 }
 
+// The columns that aren't read may have any headings, and the same one twice.
+const other_headings: List<Text> = ["note", "Note ", "note; by, on", ""]
+
 const notes: List<Text> = ["", "", "", "12", "1,5", "soft; wet; red", "a|b", "a\tb", "two\nlines"]
 
 fn typed(edit rng: Rng, cell: Str, separator: Str) -> Text {
@@ -81,18 +84,16 @@ fn typed(edit rng: Rng, cell: Str, separator: Str) -> Text {
 pub fn Export.write(self, edit rng: Rng) -> (Text, List<Int>) {
   separator = pick<Text>(edit rng, [",", ",", ";", "\t", "|"])
   line_end = pick<Text>(edit rng, ["\n", "\r\n"])
+  var headings: List<Text> = ["from", "To", @column.upper_ascii(), "Hole"]
   var order: List<Int> = [0, 1, 2]
   if @has_holes { order.push(3) }
-  if rng.below(2) == 0 { order.push(4) }
+  for _ in 0..rng.below(4) {
+    order.push(headings.size)
+    headings.push(pick(edit rng, other_headings))
+  }
+
   rng.shuffle(edit order)
 
-  headings: List<Text> = [
-    "from",
-    "To",
-    @column.upper_ascii(),
-    "Hole",
-    pick<Text>(edit rng, ["note", "note; by, on", ""]),
-  ]
   var text = pick<Text>(edit rng, ["", "\u{feff}"]), lines = List<Int>()
   text += order.map(at => typed(edit rng, headings[at], separator)).join(separator)
   for row in @rows {
@@ -102,7 +103,8 @@ pub fn Export.write(self, edit rng: Rng) -> (Text, List<Int>) {
     }
 
     lines.push(text.count("\n") + 1)
-    cells: List<Text> = [row.from, row.to, row.value, row.hole, pick(edit rng, notes)]
+    var cells: List<Text> = [row.from, row.to, row.value, row.hole]
+    while cells.size < headings.size { cells.push(pick(edit rng, notes)) }
     text += (order.map(at => typed(edit rng, cells[at], separator)) + row.extra).join(separator)
   }
 
