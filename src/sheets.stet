@@ -14,6 +14,9 @@ pub type Sheet<T> { by_hole: Map<Text, Table<T>> }
 
 data Row<T> { line: Size, interval: Interval<T> }
 
+// How many cells a row has, and the positions of those that are read.
+data Columns { count: Size, hole: Size?, from: Size, to: Size, value: Size }
+
 pub fn text_of(contents: [u8]) -> Str {
   if contents.utf8() is some(text) { return text }
   at = contents.split('\n').list().find_where(line => line.utf8() is none)
@@ -102,22 +105,23 @@ fn read_rows<T: Owned + Copy>(
   column: Str,
   read_value: fn(Str, Span) -> T fails Problem,
 ) -> Map<Text, List<Row<T>>> {
-  var reader = csv.named_reader(text, csv.guess_separator(text))
-  reader.rename_columns(name => name.trim().lower_ascii())
-  for name in ["from", "to", column] {
-    if not reader.names.has(name) {
-      fail Problem { message: "the header has no {name} column (it needs from, to and {column})" }
-    }
-  }
+  // A named reader would refuse a repeated heading, even in the columns that are ignored.
+  var reader = csv.reader(text, csv.guess_separator(text))
+  columns = find_columns(read_headings(edit reader), column)
+  reader.max_cells = columns.count
 
   var rows = Map<Text, List<Row<T>>>()
   while reader.next() {
-    // A spreadsheet saves an empty row as its separators.
-    if reader.row.all(cell => cell.is_blank()) { continue }
     {
-      hole = read_hole(reader)
-      span = read_span(reader)
-      cell = cell_of(reader, column)
+      if reader.row.size < columns.count {
+        fail Problem { message: "a row has fewer cells than the header" }
+      }
+
+      // A spreadsheet saves an empty row as its separators.
+      if reader.row.all(cell => cell.is_blank()) { continue }
+      hole = read_hole(reader.row, columns)
+      span = read_span(reader.row, columns)
+      cell = reader.row[columns.value].trim()
       value: T? = if cell.is_empty() { none } else { read_value(cell, span) }
       rows.get_or_insert(hole, [])
         .push(Row { line: reader.line, interval: Interval { span, value } })
@@ -129,19 +133,39 @@ fn read_rows<T: Owned + Copy>(
   rows
 }
 
-fn cell_of(reader: csv.Reader, column: Str) -> Str {
-  (reader.get(column) else panic("the header was checked")).trim()
+fn read_headings(edit reader: csv.Reader) -> List<Text> {
+  if reader.next() { reader.row.map(cell => cell.trim().lower_ascii()) } else { [] }
 }
 
-fn read_hole(reader: csv.Reader) -> Str {
-  name = reader.get("hole") else return ""
+fn find_columns(headings: [Text], column: Str) -> Columns {
+  for name in ["hole", "from", "to", column] {
+    if headings.count(heading => heading == name) > 1 {
+      fail Problem { message: "the header has more than one {name} column" }
+    }
+  }
+
+  Columns {
+    count: headings.size,
+    hole: headings.find("hole"),
+    from: headings.find("from") else fail missing("from", column),
+    to: headings.find("to") else fail missing("to", column),
+    value: headings.find(column) else fail missing(column, column),
+  }
+}
+
+fn missing(name: Str, column: Str) -> Problem {
+  Problem { message: "the header has no {name} column (it needs from, to and {column})" }
+}
+
+fn read_hole(cells: [Text], columns: Columns) -> Str {
+  name = cells[columns.hole else return ""].trim()
   if name.is_blank() { fail Problem { message: "the hole has no name" } }
-  name.trim()
+  name
 }
 
-fn read_span(reader: csv.Reader) -> Span {
-  top = read_meters("from", cell_of(reader, "from"))
-  bottom = read_meters("to", cell_of(reader, "to"))
+fn read_span(cells: [Text], columns: Columns) -> Span {
+  top = read_meters("from", cells[columns.from].trim())
+  bottom = read_meters("to", cells[columns.to].trim())
   if bottom <= top {
     fail Problem { message: "to ({meters(bottom)}) isn't deeper than from ({meters(top)})" }
   }

@@ -35,6 +35,12 @@ test "other columns may share a name" {
   expect rows_of(read_grades("from,to,cu,{others}\n0,2,1.5,1,2,3"), "") == [(0, 200, 15_000)]
 }
 
+test "a column that's read can't be there twice" {
+  name = each("hole", "from", "to", "cu")
+  expect grades_problem("hole,from,to,cu, {name.upper_ascii()}\nA,0,2,1,1")
+    == "the header has more than one {name} column"
+}
+
 test "a blank is not a zero" {
   expect read_grades("from,to,cu\n0,1,\n1,2,0").table_for("").intervals.map(row => row.value)
     == [none, 0]
@@ -68,6 +74,7 @@ test "a bad row is refused with its line" {
   expect grades_problem("from,to,cu\n2,2,1") == "line 2: to (2.00) isn't deeper than from (2.00)"
   expect grades_problem("hole,from,to,cu\n,1,2,1") == "line 2: the hole has no name"
   expect grades_problem("from,to,cu\n0,1,1\n1,2,0,5").starts_with("line 3")
+  expect grades_problem("from,to,cu,note\n0,1,1") == "line 2: a row has fewer cells than the header"
 }
 
 test "intervals that overlap are refused with both lines" {
