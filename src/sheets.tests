@@ -35,6 +35,12 @@ test "other columns may share a name" {
   expect rows_of(read_grades("from,to,cu,{others}\n0,2,1.5,1,2,3"), "") == [(0, 200, 15_000)]
 }
 
+test "other columns may be full of another separator" {
+  text =
+    "from\tto\trock\tcolor, texture, grain, veins, notes\n0\t2\tSkarn\tred, hard, fine, few, wet"
+  expect rows_of(read_rocks(text), "") == [(0, 200, "Skarn")]
+}
+
 test "a column that's read can't be there twice" {
   name = each("hole", "from", "to", "cu")
   expect grades_problem("hole,from,to,cu, {name.upper_ascii()}\nA,0,2,1,1")
@@ -75,6 +81,10 @@ test "a bad row is refused with its line" {
   expect grades_problem("hole,from,to,cu\n,1,2,1") == "line 2: the hole has no name"
   expect grades_problem("from,to,cu\n0,1,1\n1,2,0,5").starts_with("line 3")
   expect grades_problem("from,to,cu,note\n0,1,1") == "line 2: a row has fewer cells than the header"
+}
+
+test "rows with another separator than the header's are refused with their line" {
+  expect grades_problem("from,to,cu\n0;4;0.1\n4;12;1.5").starts_with("line 2: ")
 }
 
 test "intervals that overlap are refused with both lines" {
