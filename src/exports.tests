@@ -65,15 +65,16 @@ pub fn exports_of(edit rng: Rng, holes: [NamedTables]) -> List<Export> {
   exports
 }
 
-// The columns that aren't read may have any headings, and the same one twice.
-const other_headings: List<Text> = ["note", "Note ", "note; by, on", ""]
-
+// The columns that aren't read may have any headings, and the same one twice. One that's headed by
+// a list has a list in each row, so a file can have more of another separator than of its own.
+const lists: List<Text> = [",", ";", "\t", "|"].map(separator => "x{separator}".repeat(9) + "x")
+const other_headings: List<Text> = ["note", "Note ", "note; by, on", ""] + lists
 const notes: List<Text> = ["", "", "", "12", "1,5", "soft; wet; red", "a|b", "a\tb", "two\nlines"]
 
-fn typed(edit rng: Rng, cell: Str, separator: Str) -> Text {
+fn typed(edit rng: Rng, cell: Str, separator: Str, adds_quotes: Bool) -> Text {
   padded = if rng.below(6) == 0 { " {cell} " } else { Text(cell) }
   needs_quotes = cell.contains(separator) or cell.contains("\"") or cell.contains("\n")
-  if needs_quotes or rng.below(6) == 0 {
+  if needs_quotes or adds_quotes and rng.below(6) == 0 {
     "\"" + padded.replace("\"", "\"\"") + "\""
   } else {
     padded
@@ -84,6 +85,7 @@ fn typed(edit rng: Rng, cell: Str, separator: Str) -> Text {
 pub fn Export.write(self, edit rng: Rng) -> (Text, List<Int>) {
   separator = pick<Text>(edit rng, [",", ",", ";", "\t", "|"])
   line_end = pick<Text>(edit rng, ["\n", "\r\n"])
+  adds_quotes = rng.below(2) == 0
   var headings: List<Text> = ["from", "To", @column.upper_ascii(), "Hole"]
   var order: List<Int> = [0, 1, 2]
   if @has_holes { order.push(3) }
@@ -95,7 +97,7 @@ pub fn Export.write(self, edit rng: Rng) -> (Text, List<Int>) {
   rng.shuffle(edit order)
 
   var text = pick<Text>(edit rng, ["", "\u{feff}"]), lines = List<Int>()
-  text += order.map(at => typed(edit rng, headings[at], separator)).join(separator)
+  text += order.map(at => typed(edit rng, headings[at], separator, adds_quotes)).join(separator)
   for row in @rows {
     text += line_end
     if rng.below(10) == 0 {
@@ -104,8 +106,11 @@ pub fn Export.write(self, edit rng: Rng) -> (Text, List<Int>) {
 
     lines.push(text.count("\n") + 1)
     var cells: List<Text> = [row.from, row.to, row.value, row.hole]
-    while cells.size < headings.size { cells.push(pick(edit rng, notes)) }
-    text += (order.map(at => typed(edit rng, cells[at], separator)) + row.extra).join(separator)
+    for heading in headings[cells.size..] {
+      cells.push(if lists.has(heading) { heading } else { pick(edit rng, notes) })
+    }
+
+    text += (order.map(at => typed(edit rng, cells[at], separator, adds_quotes)) + row.extra).join(separator)
   }
 
   if rng.below(2) == 0 { text += line_end }
