@@ -110,7 +110,9 @@ pub fn Export.write(self, edit rng: Rng) -> (Text, List<Int>) {
       cells.push(if lists.has(heading) { heading } else { pick(edit rng, notes) })
     }
 
-    text += (order.map(at => typed(edit rng, cells[at], separator, adds_quotes)) + row.extra).join(separator)
+    text += (order.map(at => typed(edit rng, cells[at], separator, adds_quotes)) + row.extra).join(
+      separator
+    )
   }
 
   if rng.below(2) == 0 { text += line_end }

@@ -106,7 +106,7 @@ fn read_rows<T: Owned + Copy>(
   read_value: fn(Str, Span) -> T fails Problem,
 ) -> Map<Text, List<Row<T>>> {
   // A named reader would refuse a repeated heading, even in the columns that are ignored.
-  var reader = csv.reader(text, csv.guess_separator(text))
+  var reader = csv.reader(text, separator_of(text, column))
   columns = find_columns(read_headings(edit reader), column)
   reader.max_cells = columns.count
 
@@ -131,6 +131,17 @@ fn read_rows<T: Owned + Copy>(
   }
 
   rows
+}
+
+// Returns the separator that finds the most of the needed columns in the header, so that neither
+// the other columns nor the rows can mislead it. One that can't parse the header comes last.
+fn separator_of(text: Str, column: Str) -> csv.Separator {
+  separators: List<csv.Separator> = [',', ';', '\t', '|']
+  separators.max_by(separator => {
+    var reader = csv.reader(text, separator)
+    headings = read_headings(edit reader) catch _ { return -1 }
+    ["from", "to", column].count(name => headings.has(name))
+  }) else panic("there are separators to choose from")
 }
 
 fn read_headings(edit reader: csv.Reader) -> List<Text> {

@@ -87,6 +87,11 @@ test "rows with another separator than the header's are refused with their line"
   expect grades_problem("from,to,cu\n0;4;0.1\n4;12;1.5").starts_with("line 2: ")
 }
 
+test "a bad row isn't blamed on a header that has other separators in it" {
+  text = "a; b, c|\"from\"|to|cu|a; b, c\n1,5|0|1|1|x\n1,5|1|2|1|x|5"
+  expect grades_problem(text) == "line 3: a row has too many cells"
+}
+
 test "intervals that overlap are refused with both lines" {
   expect grades_problem("from,to,cu\n1.99,3,1\n5,6,1\n0,2,1")
     == "line 2: its depths overlap those on line 4"
@@ -96,6 +101,12 @@ test "a file with the wrong header, or none, is refused" {
   expect grades_problem("from,to,rock\n0,1,Tuff")
     == "the header has no cu column (it needs from, to and cu)"
   expect not grades_problem("").is_empty()
+
+  // The message names a column that's really missing, whatever the separator and the quotes are.
+  separator = each(",", ";", "\t", "|")
+  for (header, name) in [("from,to,cu_pct", "cu"), ("\"top\",\"base\",\"cu_pct\"", "from")] {
+    expect grades_problem(header.replace(",", separator)).starts_with("the header has no {name} ")
+  }
 }
 
 test "a run can't give more core than its length" {
