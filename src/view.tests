@@ -128,6 +128,18 @@ test "zooming changes the scale, and not the blend" {
   expect screen.contains("A 2.00 to B 12.00  10.00 m blends to 0.872% Cu")
 }
 
+test "minus doesn't zoom in after the terminal has grown" {
+  var state = Screen.new(small_app()), session = ui.Session.new((80, 24)), scales = List<Int>()
+  for (rows, keys) in [(24, "+"), (75, ""), (75, "-")] {
+    session.resize((80, rows))
+    session.send_keys(keys, uses_alt: false)
+    _ = session.render((edit provider) => with ui.View = edit provider { state.show() })
+    scales.push(state.app.viewport.scale())
+  }
+
+  expect scales[2] >= scales[1]
+}
+
 test "the strips scroll to follow the cursor" {
   screen = screen_after(small_app(), "+++\t")
   expect screen.contains("1 row = 0.10 m") and row_at(screen, "12.00") == "12.00 end of hole"
