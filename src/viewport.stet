@@ -77,10 +77,18 @@ pub fn Viewport.center(edit self, depth: Depth) { @put_in_row(depth, @rows / 2) 
 
 // Zooming keeps `anchor` in its row, where the ends of the hole allow.
 pub fn Viewport.zoom_in(edit self, anchor: Depth) {
+  claim @scale() < old @scale() or @scale() == 1
+
   if @level() > 0 { @set_level(@level() - 1, anchor) }
 }
 
-pub fn Viewport.zoom_out(edit self, anchor: Depth) { @set_level(@level() + 1, anchor) }
+pub fn Viewport.zoom_out(edit self, anchor: Depth) {
+  // It never zooms in, and only stops once all of the hole is on the screen.
+  claim @scale() >= old @scale()
+  claim @scale() > old @scale() or @row_of(@hole.top) == 0 and @row_of(@hole.bottom) < @rows
+
+  @set_level(@level() + 1, anchor)
+}
 
 pub fn Viewport.fit_hole(edit self) { @set_level(@fitting_level(), @hole.top) }
 
