@@ -40,7 +40,11 @@ pub fn Viewport.new(hole: Span) -> Viewport { Viewport { hole } }
 
 pub fn Viewport.scale(self) -> Scale { scales[@level()] }
 
-fn Viewport.level(self) -> Size { @zoom else @fitting_level() }
+// It's never coarser than fits the whole hole, even if the screen has grown since the last zoom.
+fn Viewport.level(self) -> Size {
+  fitting = @fitting_level()
+  min(@zoom else fitting, fitting)
+}
 
 fn Viewport.fitting_level(self) -> Size {
   scales.find_where(scale => @hole.bottom / scale - @hole.top / scale < @rows)
