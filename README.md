@@ -63,10 +63,12 @@ in any order. Intervals that overlap, and numbers that don't fit, are refused wi
 
 ## What's proved
 The proofs begin with the rows that were read from the files, and end with the numbers that are
-handed to the drawing code. They say nothing about a call that panics.
+handed to the drawing code. They say nothing about a call that panics. They all take a run's loss
+to be spread evenly. If it was really lost in one place, the core may have a longer gap than a
+stretch's waste run says, and a sample may have more or less weight than it was given.
 
-- **Tables.** Sorting a table keeps every row. Each hole that a file names is listed once, has its
-  own three tables, and reaches over all of their rows.
+- **Tables.** Sorting a table keeps every row. No hole is left out or listed twice, and each
+  reaches over all the rows of its three tables.
 - **Splitting.** A hole's pieces keep its drilled length and its recovered length, to the
   centimeter. Each piece has its own assay's grade, and its share of its run's core.
 - **Lengths.** Between any two depths in a hole, the sampled, lost, unassayed and unlogged lengths
@@ -81,12 +83,14 @@ handed to the drawing code. They say nothing about a call that panics.
   with the current criteria.
 - **The scale.** Zooming, fitting and resizing change no stretch, criterion or cursor, and so not
   the blend between the cursors. At any scale, each centimeter of the hole belongs to exactly one
-  row, and a row has an outline just when a stretch overlaps it.
+  row, and a row has an outline just when a stretch overlaps it. Zooming goes the way that it says,
+  until a row is a centimeter or the whole hole is on the screen.
 
 **Checked on every search:** each stretch meets the grade, the minimum length and the waste limit,
 and none overlap. The search itself isn't proved, and would panic sooner than return a bad stretch.
-It's proved that this check passes every good stretch and no other, that a stretch's blend and its
-longest run of waste are exact, and that it never goes further than the waste limit without ore.
+It's proved that this check passes just what "How it works" calls a stretch, if it ends where an
+assay or a run does. A stretch's blend and its longest run of waste are proved exact, and no stretch
+goes further than the waste limit without ore.
 
 **Checked at run time:** that a blend is only asked for inside the hole, and that a cursor or a
 criterion is only set to a value in its range.
@@ -95,10 +99,11 @@ criterion is only set to a value in its range.
 tables that don't line up and have gaps:
 - That the search finds the best set, or any at all. It's compared with trying every stretch in
   holes of up to about 150 pieces, and every set in holes of up to 13.
-- That a file's text is read exactly, that a good file is accepted, and that a mistake is refused
-  with its line.
-- What each key does, and all that's drawn. src/sessions.tests follows three tables from their text
-  to the screen, and checks every row and the summary at each scale and after random keys.
+- That a file's text is read exactly, that each row goes to its own hole, that a good file is
+  accepted, and that a mistake is refused with its line.
+- What each key does, how a typed number is read, and all that's drawn. src/sessions.tests follows
+  three tables from their text to the screen, and checks every row and the summary at each scale and
+  after random keys.
 
 The options, the help page and the exit codes are tested by examples. test/largest.py opens a 20 km
 hole with two million assays, which takes under two seconds and about 300 MB.
