@@ -4,7 +4,7 @@
 1. **Does missing core count toward the waste limit?** Here it does, though it never lowers a
    grade. Otherwise a stretch could bridge any gap, as if the gap were ore. Nobody knows where in a
    rich sample its core was lost, so that loss is added to the runs both above and below it. A
-   limit of 0 therefore outlines only fully recovered ore.
+   limit of 0 therefore outlines only samples with no share of a loss (see question 5).
 2. **Is the minimum length drilled length or core in hand?** Here it's core that was recovered and
    assayed, which is the stricter reading.
 3. **What is an assay worth where the recovery table says nothing?** Here it has no weight, since
@@ -12,6 +12,23 @@
 4. **Should a recovery above 100%, or a grade such as `<0.01` or `-99`, be accepted?** Here the
    file is refused, with the line. Guessing could turn a percentage into full recovery, or a code
    for "no sample" into a grade.
+5. **Should the waste limit allow for a run's loss being all in one place?** Here the loss is
+   spread evenly, so the outlines depend on how finely the core was assayed. Two 6 m runs at 2% that
+   each lost 1.6 m give no stretch as one assay, but as twelve they give one with a waste run of
+   0.54 m, though the real gap could be 3.2 m. Counting each run's whole loss would be safer, and
+   would outline less. Spreading can also give a 1 cm vein no core, and so no weight.
+6. **Should a stretch need a minimum recovery?** Here it doesn't. Forty 1.5 m runs that each gave
+   0.15 m at 2% are labeled "60.00 m 2.000%", with only 6 m in hand. The label could give the
+   sampled length instead.
+7. **May poor rock at its ends bring a stretch up to the minimum length?** Here it may not. So
+   5.9 m at 9% isn't outlined at a minimum of 6 m, though 10 cm of the 0.4% rock beside it would
+   meet all three criteria.
+8. **Should `BHID` or `hole_id` count as the hole column?** Here they're ignored like any other. So
+   if each file has one hole under such a heading, three different holes are lined up as one, with
+   no warning.
+9. **Should a cell be allowed to span lines?** Here it is, as in any CSV. So two ditto marks (`"`)
+   typed by hand in a notes column make one cell, and the rows that it covers are dropped with no
+   warning. Refusing such cells would also refuse a spreadsheet's notes of several lines.
 
 ## Rules that must always hold
 1. A blend weights each grade by the length of core that was sampled.
@@ -36,11 +53,15 @@
 - A bar is yellow at or above the chosen grade, and blue below it. The strip's full width is a
   round grade of at least three times the hole's mean, up to 100%.
 - Column names may be in any case. The names of holes and rock types have to match exactly.
-- Cells may be separated by commas, semicolons, tabs or bars. A decimal mark is always a point.
+- Cells may be separated by commas, semicolons, tabs or bars, and the header decides which. Each row
+  needs as many cells as the header. A decimal mark is always a point.
 - A number may have a sign or an exponent, so `1e2` is 100 and `-0` is 0.
-- A file that isn't UTF-8 is refused with the first line that isn't. If a column is missing, the
-  message names the column and not a line.
+- A file that isn't UTF-8 is refused with the first line that isn't. If a column that's read is
+  missing or is there twice, the message names the column and not a line.
+- A rock type is named in the top row and wherever it changes. A long name is cut off with …, so two
+  may look alike, but a blank always means the same as above.
 - The list of rock types between the cursors is cut off with … where the screen ends.
+- The scale is never coarser than it takes to fit the whole hole, even after the terminal has grown.
 - Escape in a prompt puts back the value, and the cursor that was active.
 - A hole that's missing from a file opens with nothing measured in that strip.
 - Opening another hole keeps the criteria, and resets the cursors and the scale.
