@@ -1,14 +1,6 @@
 # Notes
 
 ## Open questions
-1. **Does missing core count toward the waste limit?** Here it does, though it never lowers a
-   grade. Otherwise a stretch could bridge any gap, as if the gap were ore. Nobody knows where in a
-   rich sample its core was lost, so that loss is added to the runs both above and below it. A
-   limit of 0 therefore outlines only samples with no share of a loss (see question 5).
-2. **Is the minimum length drilled length or core in hand?** Here it's core that was recovered and
-   assayed, which is the stricter reading.
-3. **What is an assay worth where the recovery table says nothing?** Here it has no weight, since
-   its sampled length is unknown. Those depths are shown as unlogged, and not as lost.
 4. **Should a recovery above 100%, or a grade such as `<0.01` or `-99`, be accepted?** Here the
    file is refused, with the line. Guessing could turn a percentage into full recovery, or a code
    for "no sample" into a grade.
@@ -20,9 +12,6 @@
 6. **Should a stretch need a minimum recovery?** Here it doesn't. Forty 1.5 m runs that each gave
    0.15 m at 2% are labeled "60.00 m 2.000%", with only 6 m in hand. The label could give the
    sampled length instead.
-7. **May poor rock at its ends bring a stretch up to the minimum length?** Here it may not. So
-   5.9 m at 9% isn't outlined at a minimum of 6 m, though 10 cm of the 0.4% rock beside it would
-   meet all three criteria.
 8. **Should `BHID` or `hole_id` count as the hole column?** Here they're ignored like any other. So
    if each file has one hole under such a heading, three different holes are lined up as one, with
    no warning.
@@ -47,6 +36,9 @@
 - Any loss in a row shows as at least a sliver, however coarse the scale.
 - A stretch's label gives its drilled length. Its outline covers each row that it touches, so a
   coarse row's grade can include rock outside it.
+- An assay has no weight where the recovery table says nothing. Those depths are shown as unlogged,
+  and not as lost.
+- Poor rock at its ends never brings a stretch up to the minimum length.
 - A stretch ends where an assay or a drill run does. Rock types have no effect on stretches.
 - In a run of waste, a sample is the core that lies in one assay and one drill run. So rich rock
   with some loss has shorter runs where it was assayed more finely.
