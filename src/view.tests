@@ -27,6 +27,16 @@ fn small_app() -> App {
   )
 }
 
+// Returns a table from the top of the hole, whose rows all have the same length and value.
+fn even_rows(column: Str, count: Size, length: Int, value: Str) -> Text {
+  var text = "from,to,{column}\n"
+  for row in 0..count {
+    text += "{meters(row * length)},{meters((row + 1) * length)},{value}\n"
+  }
+
+  text
+}
+
 // Returns the text on the screen after these keys are typed.
 fn screen_after(take app: App, keys: Str, size: (Int, Int) = (80, 24)) -> Text {
   var state = Screen.new(app), session = ui.Session.new(size)
@@ -153,6 +163,26 @@ test "a stretch is outlined over its own depths" {
   expect row_at(screen, "92.00").ends_with("┐ #2 12.00 m 0.576%")
   expect row_at(screen, "94.00").ends_with("│") and row_at(screen, "103.00").ends_with("┘")
   expect row_at(screen, "91.00").ends_with("▍") and row_at(screen, "104.00").ends_with("▊")
+}
+
+test "a label gives the core in hand, and the summary gives both lengths" {
+  app = app_of(
+    "from,to,rock\n0,60,Skarn",
+    "from,to,cu\n0,60,2",
+    even_rows("recovered", 40, 150, "0.15"),
+  )
+  expect screen_after(app, "").contains("#1 6.00 m 2.000%")
+  screen = screen_after(app, "n")
+  expect screen.contains("60.00 m blends to 2.000% Cu  #1, waste run 2.70 m")
+  expect screen.contains("6.00 m sampled, 54.00 m lost")
+}
+
+test "the heading and the help say that a label's length is sampled, at 80 columns" {
+  expect screen_after(small_app(), "").contains("Stretch (sampled m)")
+  for (keys, rows) in [("?", 24), ("?{page_down}", 16)] {
+    expect screen_after(small_app(), keys, (80, rows))
+      .contains("a stretch's number, its sampled length and its grade")
+  }
 }
 
 test "n and p put the cursors around each stretch in turn" {
