@@ -201,7 +201,9 @@ fn Expected.check_outline(
     }
 
     if from >= top or is_top_row {
-      labels.push((at + 1, "{decimal(to - from, 2)} m {grade_text(@model.blend(from, to))}%"))
+      // A label's length is that of the core that its grade is a blend of.
+      blend = @model.blend(from, to)
+      labels.push((at + 1, "{decimal(blend.sampled, 2)} m {grade_text(blend)}%"))
     }
   }
 
