@@ -9,9 +9,6 @@
    each lost 1.6 m give no stretch as one assay, but as twelve they give one with a waste run of
    0.54 m, though the real gap could be 3.2 m. Counting each run's whole loss would be safer, and
    would outline less. Spreading can also give a 1 cm vein no core, and so no weight.
-6. **Should a stretch need a minimum recovery?** Here it doesn't. Forty 1.5 m runs that each gave
-   0.15 m at 2% are labeled "60.00 m 2.000%", with only 6 m in hand. The label could give the
-   sampled length instead.
 8. **Should `BHID` or `hole_id` count as the hole column?** Here they're ignored like any other. So
    if each file has one hole under such a heading, three different holes are lined up as one, with
    no warning.
@@ -34,8 +31,8 @@
 - At the finest scales, single centimeters show as lost. Their places come from spreading a run's
   loss evenly, and weren't measured.
 - Any loss in a row shows as at least a sliver, however coarse the scale.
-- A stretch's label gives its drilled length. Its outline covers each row that it touches, so a
-  coarse row's grade can include rock outside it.
+- A stretch's outline covers each row that it touches, so a coarse row's grade can include rock
+  outside it.
 - An assay has no weight where the recovery table says nothing. Those depths are shown as unlogged,
   and not as lost.
 - Poor rock at its ends never brings a stretch up to the minimum length.

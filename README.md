@@ -9,9 +9,9 @@ It needs a terminal of at least 80 by 16, and only reads its files. The sample i
 part of the screen after `n` and `z`:
 
     5 stretches with grade ≥ 0.500%, length ≥ 6.00 m, waste run ≤ 3.00 m
-       Depth m Rock                 Lost       Cu % 0       2%  Stretch
+       Depth m Rock                 Lost       Cu % 0       2%  Stretch (sampled m)
          24.00 ~~~~~~               █▏        0.043 ▎
-    A    26.00 ~~~^^^ Leached cap + █      ┌  0.830 ████▎     ┐ #1 22.00 m 1.228%
+    A    26.00 ~~~^^^ Leached cap + █      ┌  0.830 ████▎     ┐ #1 19.67 m 1.228%
          28.00 ^^^^^^ Breccia       ▍      │  1.194 ██████    │
            ...
          46.00 vvvv^^ Andesite +           └  1.051 █████▍    ┘
@@ -60,6 +60,8 @@ in any order. Intervals that overlap, and numbers that don't fit, are refused wi
   missing core between two samples of ore, plus whatever was lost from those two.
 - **The outlined stretches** are the set that holds the most ore without overlapping. A tie goes to
   fewer stretches, and then to less drilled length.
+- **A label** gives a stretch's sampled length and its grade. The summary under the strips gives its
+  drilled length too. There's no minimum recovery.
 
 ## What's proved
 The proofs begin with the rows that were read from the files, and end with the numbers that are

@@ -21,6 +21,7 @@ const marks = [
   ("Cu *", "some of the row's core wasn't assayed"),
   ("Cu »", "the grade is beyond the end of the strip"),
   ("┌ └  ├", "a stretch, or several that share a row"),
+  ("#1 6.00 m", "a stretch's number, its sampled length and its grade"),
 ]
 
 // Returns false once the user has closed it.

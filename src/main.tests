@@ -71,7 +71,7 @@ test "the criteria can be given as options" {
   run_as_written()
   Env.arguments += ["--grade", "1.5", "--min-length", "7.4", "--max-waste", "0.6"]
   Stdin.after(1s, "q")
-  expect main() == 0 and Stdout.out.contains("#1 8.00 m 1.500%")
+  expect main() == 0 and Stdout.out.contains("#1 7.40 m 1.500%")
   expect Stdout.out.contains("1 stretch with grade ≥ 1.500%, length ≥ 7.40 m, waste run ≤ 0.60 m")
 }
 

@@ -39,5 +39,5 @@ pub fn outline_of(stretches: [Stretch], band: Span, is_top_row: Bool) -> Outline
 
 fn describe(stretch: Stretch) -> Text {
   grade = stretch.blend.grade() else panic("a stretch begins in ore")
-  "{meters(stretch.span.length())} m {percent(grade)}%"
+  "{meters(stretch.blend.sampled)} m {percent(grade)}%"
 }

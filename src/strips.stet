@@ -100,7 +100,7 @@ fn draw_headings(edit frame: Frame, layout: Layout, full_bar: Grade) {
   frame.put(layout.grade, 0, "Cu %".pad_start(grade_width), style)
   axis_end = percent(full_bar).without_trailing_zeros()
   frame.put(layout.bar, 0, "0" + "{axis_end}%".pad_start(layout.bar_width - 1), style)
-  frame.put(layout.bar + layout.bar_width + 2, 0, "Stretch", style)
+  frame.put(layout.bar + layout.bar_width + 2, 0, "Stretch (sampled m)", style)
 }
 
 // A cursor that's off the screen leaves an arrow at that edge.

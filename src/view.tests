@@ -160,7 +160,7 @@ test "the strips scroll to follow the cursor" {
 test "a stretch is outlined over its own depths" {
   screen = screen_after(sample_app(), "nnz")
   expect screen.contains("5 stretches with grade ≥ 0.500%, length ≥ 6.00 m, waste run ≤ 3.00 m")
-  expect row_at(screen, "92.00").ends_with("┐ #2 12.00 m 0.576%")
+  expect row_at(screen, "92.00").ends_with("┐ #2 11.85 m 0.576%")
   expect row_at(screen, "94.00").ends_with("│") and row_at(screen, "103.00").ends_with("┘")
   expect row_at(screen, "91.00").ends_with("▍") and row_at(screen, "104.00").ends_with("▊")
 }
@@ -213,15 +213,15 @@ test "a cursor can be typed, to the centimeter" {
 }
 
 test "typing the criteria finds the stretches again" {
-  expect screen_after(small_app(), "l3\r").contains("#1 5.00 m 1.050%")
+  expect screen_after(small_app(), "l3\r").contains("#1 4.00 m 1.050%")
   expect screen_after(small_app(), "l3\rw1.99\r").contains("0 stretches")
   screen = screen_after(small_app(), "l1\rg1.5%\r")
-  expect screen.contains("1 stretch with grade ≥ 1.500%") and screen.contains("#1 2.00 m 2.000%")
+  expect screen.contains("1 stretch with grade ≥ 1.500%") and screen.contains("#1 1.00 m 2.000%")
 }
 
 test "the arrows show their effect at once, and Escape undoes it" {
   stepped = "l{down.repeat(3)}"
-  expect screen_after(small_app(), stepped).contains("#1 5.00 m 1.050%")
+  expect screen_after(small_app(), stepped).contains("#1 4.00 m 1.050%")
   expect screen_after(small_app(), "{stepped}\r") == screen_after(small_app(), "l3\r")
   expect screen_after(small_app(), "{stepped}\x1b") == screen_after(small_app(), "")
   expect screen_after(small_app(), "w{down.repeat(9)}").contains("waste run ≤ 0.00 m")

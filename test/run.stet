@@ -33,7 +33,7 @@ fn main() {
     exec.start("{program} rocks.csv grades.csv recovery.csv", options) else panic("it didn't start")
   terminal = Exec.stream(child, :input) else panic("it has no terminal")
   var screen = tui.Pane.new(80, 24, 0)
-  wait_for(terminal, edit screen, "#1 8.00 m 1.500%")
+  wait_for(terminal, edit screen, "#1 7.40 m 1.500%")
   terminal.add("n".bytes)
   wait_for(terminal, edit screen, "7.40 m sampled, 0.60 m lost")
   terminal.add("q".bytes)
