@@ -201,6 +201,52 @@ test "each stretch shows its own run of waste" {
   expect screen_after(app, "nn").contains("#2, waste run 2.50 m")
 }
 
+test "finer assays don't hide lost core" {
+  grades = each("from,to,cu\n0,12,2", even_rows("cu", 12, 100, "2"))
+  app = app_of("from,to,rock\n0,12,Skarn", grades, even_rows("recovered", 2, 600, "4.4"))
+  expect screen_after(app, "").contains("0 stretches")
+  screen = screen_after(app, "w3.2\rn")
+  expect screen.contains("1 stretch ") and screen.contains("#1 8.80 m 2.000%")
+  expect screen.contains("A 0.00 to B 12.00  12.00 m blends to 2.000% Cu  #1, waste run 3.20 m")
+}
+
+test "a drill run's loss counts once, and not against a stretch that only meets its end" {
+  app = app_of(
+    "from,to,rock\n0,12,Skarn",
+    even_rows("cu", 12, 100, "2"),
+    "from,to,recovered\n0,3,3\n3,9,0.6\n9,12,3",
+  )
+  expect screen_after(app, "").contains("0 stretches")
+  for (keys, count, summary) in [
+    ("l3\rn", "2 stretches", "A 0.00 to B 3.00  3.00 m blends to 2.000% Cu  #1, waste run 0.00 m"),
+    (
+      "l3\rnn",
+      "2 stretches",
+      "A 9.00 to B 12.00  3.00 m blends to 2.000% Cu  #2, waste run 0.00 m",
+    ),
+    (
+      "w5.4\rn",
+      "1 stretch ",
+      "A 0.00 to B 12.00  12.00 m blends to 2.000% Cu  #1, waste run 5.40 m",
+    ),
+  ] {
+    screen = screen_after(app, keys)
+    expect screen.contains(count) and screen.contains(summary)
+  }
+}
+
+test "a run of waste is the poor core and the whole loss of the drill runs that it touches" {
+  app = app_of(
+    "from,to,rock\n0,10,Skarn",
+    "from,to,cu\n0,2,2\n2,4,2\n4,6,0.1\n6,8,2\n8,10,2",
+    "from,to,recovered\n0,5,4\n5,10,4.5",
+  )
+  expect screen_after(app, "").contains("0 stretches")
+  screen = screen_after(app, "w3.2\rn")
+  expect screen.contains("1 stretch ") and screen.contains("#1 8.50 m 1.620%")
+  expect screen.contains("A 0.00 to B 10.00  10.00 m blends to 1.620% Cu  #1, waste run 3.20 m")
+}
+
 test "n does nothing when there's no stretch" {
   expect screen_after(small_app(), "n") == screen_after(small_app(), "")
   expect screen_after(small_app(), "").contains("0 stretches")
