@@ -107,7 +107,8 @@ data Centimeter {
   is_recovered: Bool? = none,
 }
 
-pub data Model { top: Int, centimeters: List<Centimeter> }
+// `losses` has the whole loss of each drill run.
+pub data Model { top: Int, centimeters: List<Centimeter>, losses: List<Int> }
 
 pub fn Model.new(tables: Tables) -> Model {
   depths = tables.boundaries()
@@ -132,7 +133,8 @@ pub fn Model.new(tables: Tables) -> Model {
     }
   }
 
-  Model { top, centimeters }
+  losses = tables.runs.map(((from, to, core)) => Int(to - from - (core else to - from)))
+  Model { top, centimeters, losses }
 }
 
 pub fn Model.bottom(self) -> Int { @top + @centimeters.size }
@@ -162,7 +164,7 @@ pub fn Model.rocks(self, top: Int, bottom: Int) -> List<(Text, Int)> {
 }
 
 // Depths that lie in the same assay and the same drill run.
-data Sample { top: Int, bottom: Int, grade: Int, sampled: Int = 0 }
+data Sample { top: Int, bottom: Int, grade: Int, sampled: Int, not_lost: Int, run: Size? }
 
 fn Model.samples(self) -> List<Sample> {
   var samples = List<Sample>(), top = @top
@@ -172,6 +174,8 @@ fn Model.samples(self) -> List<Sample> {
       bottom: top + alike.size,
       grade: alike[0].grade else 0,
       sampled: alike.count(each => each.grade is not none and each.is_recovered == true),
+      not_lost: alike.count(each => each.is_recovered != false),
+      run: alike[0].run,
     })
 
     top += alike.size
@@ -184,24 +188,30 @@ fn Sample.ore(self, criteria: Criteria) -> Int {
   if @grade >= criteria.grade { @sampled } else { 0 }
 }
 
-// A run reaches from the top of one sample of ore to the bottom of the next, less their ore.
-fn longest_run(samples: [Sample], criteria: Criteria) -> Int {
-  ores = samples.filter(sample => sample.ore(criteria) > 0)
-  var longest = ores[0].bottom - ores[0].top - ores[0].sampled
-  for at in 1..ores.size {
-    (upper, lower) = (ores[at - 1], ores[at])
-    longest = max(longest, lower.bottom - upper.top - upper.sampled - lower.sampled)
+// A run goes from one sample of ore to the next. It has all that's between them and wasn't lost,
+// and the whole loss of each drill run that it touches. `samples` begins and ends in ore.
+fn Model.longest_run(self, samples: [Sample], criteria: Criteria) -> Int {
+  var longest = @loss_touched(samples[..1]), upper = 0
+  for lower in 1..samples.size {
+    if samples[lower].ore(criteria) == 0 { continue }
+    between = samples[upper + 1..lower].sum(sample => sample.not_lost)
+    longest = max(longest, between + @loss_touched(samples[upper..lower + 1]))
+    upper = lower
   }
 
   longest
 }
 
-fn is_stretch(samples: [Sample], criteria: Criteria) -> Bool {
+fn Model.loss_touched(self, samples: [Sample]) -> Int {
+  Set.of(samples.filter_map(sample => sample.run)).keys().sum(run => @losses[run])
+}
+
+fn Model.is_stretch(self, samples: [Sample], criteria: Criteria) -> Bool {
   if samples[0].ore(criteria) == 0 or samples[samples.size - 1].ore(criteria) == 0 { return false }
   sampled = samples.sum(sample => sample.sampled)
   sampled >= criteria.min_length
     and samples.sum(sample => sample.grade * sample.sampled) >= criteria.grade * sampled
-    and longest_run(samples, criteria) <= criteria.max_waste
+    and @longest_run(samples, criteria) <= criteria.max_waste
 }
 
 // The ore, and then the number of stretches and their drilled length, both negated.
@@ -213,12 +223,12 @@ fn with_stretch(score: Score, samples: [Sample], criteria: Criteria) -> Score {
 }
 
 // Tries every stretch that begins at each sample, followed by the best set below it.
-fn best_score(samples: [Sample], criteria: Criteria) -> Score {
+fn Model.best_score(self, samples: [Sample], criteria: Criteria) -> Score {
   var best_below = List<Score>.filled(samples.size + 1, (0, 0, 0))
   for first in reverse 0..samples.size {
     best_below[first] = best_below[first + 1]
     for end in first + 1..=samples.size {
-      if not is_stretch(samples[first..end], criteria) { continue }
+      if not @is_stretch(samples[first..end], criteria) { continue }
       score = with_stretch(best_below[end], samples[first..end], criteria)
       best_below[first] = max(best_below[first], score)
     }
@@ -235,16 +245,16 @@ pub fn Model.expect_best(self, found: [Stretch], criteria: Criteria) {
     (top, bottom) = (stretch.span.top, stretch.span.bottom)
     inside = samples.filter(sample => top <= sample.top and sample.bottom <= bottom)
     expect top >= depth and inside.sum(sample => sample.bottom - sample.top) == bottom - top
-    expect is_stretch(inside, criteria)
-    expect stretch.longest_waste == longest_run(inside, criteria)
+    expect @is_stretch(inside, criteria)
+    expect stretch.longest_waste == @longest_run(inside, criteria)
     (score, depth) = (with_stretch(score, inside, criteria), bottom)
   }
 
-  expect score == best_score(samples, criteria)
+  expect score == @best_score(samples, criteria)
 }
 
 // Returns the most centimeters in a row, between two depths, that aren't ore in hand. Unlike a run
-// of waste, this doesn't depend on where the samples end.
+// of waste, this takes a loss to be spread evenly.
 pub fn Model.longest_without_ore(self, top: Int, bottom: Int, chosen: Grade) -> Int {
   var longest = 0, length = 0
   for each in @centimeters[top - @top..bottom - @top] {

@@ -180,6 +180,24 @@ pub proof fn ore_is_never_far(stretch: Stretch, hole: Hole, criteria: Criteria, 
   }
 }
 
+// However the same grades are cut into assays, a stretch between the same two depths has the same
+// longest run of waste.
+pub proof fn cutting_assays_keeps_the_waste_run(
+  stretch: Stretch,
+  hole: Hole,
+  other: Stretch,
+  recut: Hole,
+  criteria: Criteria,
+) {
+  require stretch.meets(hole, criteria) and other.meets(recut, criteria)
+  require stretch.span == other.span and hole.runs == recut.runs
+  require every depth: Int {
+    value_at(hole.assays, depth) == value_at(recut.assays, depth)
+  }
+
+  claim stretch.longest_waste == other.longest_waste
+}
+
 spec fn has_no_ore_between(hole: Hole, chosen: Grade, top: Int, bottom: Int) -> Bool {
   every depth in top..bottom { not is_ore_at(hole.assays, hole.runs, chosen, depth) }
 }

@@ -1,4 +1,6 @@
+import random { Rng }
 import ./helpers { hole_of_meters }
+import ./model { Tables, pick, random_criteria }
 
 fn is_stretch(
   samples: [(Grade?, Length?)],
@@ -43,4 +45,44 @@ test "a stretch begins and ends in ore" {
 
 test "missing core isn't ore even when the chosen grade is zero" {
   expect not is_stretch([(none, 100)], grade: 0) and is_stretch([(0, 100)], grade: 0)
+}
+
+fn with_finer_assays(edit rng: Rng, tables: Tables) -> Tables {
+  var finer = Tables { ..tables, assays: [] }
+  for (top, bottom, grade) in tables.assays {
+    var depth = top
+    while depth < bottom {
+      end = min(depth + pick(edit rng, [1, 2, 7, 40]), bottom)
+      finer.assays.push((depth, end, grade))
+      depth = end
+    }
+  }
+
+  finer
+}
+
+fn waste_run(hole: Hole, span: Span, criteria: Criteria) -> Int? {
+  first = try hole.pieces.find_where(piece => piece.span.top == span.top)
+  last = try hole.pieces.find_where(piece => piece.span.bottom == span.bottom)
+  Stretch.of(hole, first, last + 1, criteria)?.longest_waste
+}
+
+test "cutting the assays never changes the waste run between the same two ends" {
+  var rng = random.new(4), compared = 0
+  for _ in 0..300 {
+    tables = Tables.random(edit rng, 200)
+    (coarse, fine) = (tables.hole(), with_finer_assays(edit rng, tables).hole())
+    criteria = Criteria { ..random_criteria(edit rng), min_length: 0, max_waste: 200 }
+    for first, top in coarse.pieces {
+      for bottom in coarse.pieces[first..] {
+        // A cut can leave a sliver with no core at one end, and a stretch has to end in ore.
+        span = Span { top: top.span.top, bottom: bottom.span.bottom }
+        found = waste_run(fine, span, criteria) else continue
+        expect waste_run(coarse, span, criteria) == found
+        compared += 1
+      }
+    }
+  }
+
+  expect compared > 3000
 }
