@@ -4,11 +4,6 @@
 4. **Should a recovery above 100%, or a grade such as `<0.01` or `-99`, be accepted?** Here the
    file is refused, with the line. Guessing could turn a percentage into full recovery, or a code
    for "no sample" into a grade.
-5. **Should the waste limit allow for a run's loss being all in one place?** Here the loss is
-   spread evenly, so the outlines depend on how finely the core was assayed. Two 6 m runs at 2% that
-   each lost 1.6 m give no stretch as one assay, but as twelve they give one with a waste run of
-   0.54 m, though the real gap could be 3.2 m. Counting each run's whole loss would be safer, and
-   would outline less. Spreading can also give a 1 cm vein no core, and so no weight.
 8. **Should `BHID` or `hole_id` count as the hole column?** Here they're ignored like any other. So
    if each file has one hole under such a heading, three different holes are lined up as one, with
    no warning.
@@ -20,11 +15,14 @@
 1. A blend weights each grade by the length of core that was sampled.
 2. Missing core is never treated as zero or as ore. It has no weight in a blend, it doesn't count
    toward the minimum length, and depths with no sample have no grade.
-3. Every outlined stretch meets the grade, the minimum length and the waste limit.
+3. Every outlined stretch meets the grade, the minimum length and the waste limit. A run of waste
+   counts the whole loss of every drill run that it touches.
 4. No core is in two stretches, and no other choice of stretches would hold more ore.
 5. Splitting intervals preserves their total length to the centimeter, both drilled and recovered.
 6. The scale changes only the picture, and never a stretch or the blend between the cursors.
 7. A table is read exactly as it's written, or refused with its line.
+8. Cutting an assay into shorter ones of the same grade never changes the waste run between the same
+   two ends of a stretch.
 
 ## Other rules
 - Grades are shown to 3 decimals, rounded down. The chosen grade has at most 3.
@@ -37,8 +35,8 @@
   and not as lost.
 - Poor rock at its ends never brings a stretch up to the minimum length.
 - A stretch ends where an assay or a drill run does. Rock types have no effect on stretches.
-- In a run of waste, a sample is the core that lies in one assay and one drill run. So rich rock
-  with some loss has shorter runs where it was assayed more finely.
+- Spreading a loss can leave a very short assay with no core. It then has no weight, and a stretch
+  can't begin or end in it.
 - A bar is yellow at or above the chosen grade, and blue below it. The strip's full width is a
   round grade of at least three times the hole's mean, up to 100%.
 - Column names may be in any case. The names of holes and rock types have to match exactly.

@@ -17,7 +17,7 @@ part of the screen after `n` and `z`:
          46.00 vvvv^^ Andesite +           └  1.051 █████▍    ┘
      B   48.00 vvvvvv Andesite      ▍         0.157 ▉
     ────────────────────────────────────────────────────────────────────────────────
-    A 26.00 to B 48.00  22.00 m blends to 1.228% Cu  #1, waste run 0.46 m
+    A 26.00 to B 48.00  22.00 m blends to 1.228% Cu  #1, waste run 1.00 m
     19.67 m sampled, 2.33 m lost
     19.45 m Breccia, 1.40 m Andesite, 1.15 m Leached cap
 
@@ -56,12 +56,20 @@ in any order. Intervals that overlap, and numbers that don't fit, are refused wi
   shows its rock types and its lost core in proportion.
 - **Ore** is sampled core at or above the chosen grade.
 - **A stretch** begins and ends in ore, blends to at least the grade, and has at least the minimum
-  length of sampled core. No run of waste in it is longer than the limit. A run is the poor or
-  missing core between two samples of ore, plus whatever was lost from those two.
+  length of sampled core. No run of waste in it is longer than the limit.
+- **A run of waste** goes from one sample of ore to the next, where a sample is the core in one
+  assay and one drill run. Its length is all that lies between them and wasn't lost (poor core,
+  unassayed core and unlogged depths), plus the whole loss of every drill run that those two samples
+  or the depths between them touch. Each drill run counts once, even where it reaches outside the
+  stretch. A stretch of a single sample has its drill run's whole loss as its waste run.
 - **The outlined stretches** are the set that holds the most ore without overlapping. A tie goes to
   fewer stretches, and then to less drilled length.
 - **A label** gives a stretch's sampled length and its grade. The summary under the strips gives its
   drilled length too. There's no minimum recovery.
+
+The waste run is cautious, but **it can't promise the longest gap in the trays.** Which samples have
+core, and how much, still comes from spreading the loss evenly. Poor rock that came back whole is
+longer than its share, and a sample of ore that was really all lost joins two runs of waste into one.
 
 ## What's proved
 The proofs begin with the rows that were read from the files, and end with the numbers that are

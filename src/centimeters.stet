@@ -68,6 +68,35 @@ pub spec fn copper_of(assays: Table<Grade>, runs: Table<Length>, top: Int, botto
   })
 }
 
+// A run whose recovery is blank is unlogged, and isn't known to have lost anything.
+pub spec fn whole_loss(run: Interval<Length>) -> Int {
+  if run.value is some(core) { run.span.bottom - run.span.top - core } else { 0 }
+}
+
+// Adds up the whole loss of each drill run that has a centimeter between those depths.
+pub spec fn loss_touched(runs: Table<Length>, top: Int, bottom: Int) -> Int {
+  runs.intervals.sum(run => if run.span.top < bottom and top < run.span.bottom {
+    whole_loss(run)
+  } else {
+    0
+  })
+}
+
+// Counts the centimeters that are neither ore nor lost: poor core, unassayed core and unlogged
+// depths.
+pub spec fn barren_length(
+  assays: Table<Grade>,
+  runs: Table<Length>,
+  chosen: Grade,
+  top: Int,
+  bottom: Int,
+) -> Int {
+  range_list(top, bottom).count(
+    depth => kind_at(assays, runs, depth) is not :lost
+      and not is_ore_at(assays, runs, chosen, depth)
+  )
+}
+
 // Whatever the assays are, a run loses just what it didn't recover, and any part of it loses its
 // share to within a centimeter.
 pub proof fn loss_is_in_proportion(

@@ -1,12 +1,19 @@
 // Lines up the assays with the drill runs, by cutting the hole wherever either table has a
 // boundary.
+import ./centimeters { whole_loss }
 import ./spans { Span }
 import ./tables { Interval, Table }
 import ./units { Depth, Grade, Length }
 
 // A part of the hole that lies in at most one assay and one drill run. `core` is its share of what
 // the run recovered. Each is none where its table says nothing.
-pub data Piece { span: Span, grade: Grade?, core: Length? } where (core else 0) <= span.length()
+pub data Piece {
+  span: Span,
+  grade: Grade?,
+  core: Length? = none,
+  run_loss: Length = 0,      // all that its drill run lost, and not just this piece's share
+  begins_run: Bool = false,  // whether it's at the top of its drill run
+} where (core else 0) <= span.length()
 
 // Returns the length of core that was both recovered and assayed.
 pub fn Piece.sampled(self) -> Length {
@@ -39,12 +46,17 @@ spec fn has_its_grade(piece: Piece, assays: [Interval<Grade>]) -> Bool {
     }
 }
 
-// The piece has its share of any run that it touches, and no core otherwise.
+// The piece has its share of any run that it touches and knows that run's loss. Otherwise it has
+// neither.
 spec fn has_its_core(piece: Piece, runs: [Interval<Length>]) -> Bool {
-  (piece.core is none or any run in runs { run.span.overlap(piece.span) > 0 })
+  (piece.core is none and piece.run_loss == 0
+      or any run in runs { run.span.overlap(piece.span) > 0 })
     and every run in runs {
       if run.span.overlap(piece.span) > 0 {
-        run.span.contains(piece.span) and piece.core == share_of(run, piece.span)
+        run.span.contains(piece.span)
+          and piece.core == share_of(run, piece.span)
+          and piece.run_loss == whole_loss(run)
+          and piece.begins_run == (piece.span.top == run.span.top)
       }
     }
 }
@@ -61,8 +73,17 @@ fn share_of(run: Interval<Length>, part: Span) -> Length? {
   run.span.core_in(try run.value, part)
 }
 
-// `part` lies in one run, or in none.
-fn share_at(runs: Table<Length>, part: Span) -> Length? { share_of(try runs.at(part.top), part) }
+// `span` lies in one run, or in none.
+fn piece_of(span: Span, grade: Grade?, runs: Table<Length>) -> Piece {
+  run = runs.at(span.top) else return Piece { span, grade }
+  Piece {
+    span,
+    grade,
+    core: share_of(run, span),
+    run_loss: if run.value is some(core) { run.span.length() - core } else { 0 },
+    begins_run: span.top == run.span.top,
+  }
+}
 
 spec fn recovered_above(run: Interval<Length>, depth: Depth) -> Int {
   run.span.core_above(run.value else 0, depth)
@@ -97,7 +118,7 @@ fn first_piece(rest: Span, assays: Table<Grade>, runs: Table<Length>) -> Piece {
   next_assay = assays.boundary_below(top) else rest.bottom
   next_run = runs.boundary_below(top) else rest.bottom
   span = Span { top, bottom: min(min(next_assay, next_run), rest.bottom) }
-  Piece { span, grade: assays.at(top)?.value, core: share_at(runs, span) }
+  piece_of(span, assays.at(top)?.value, runs)
 }
 
 // Returns the part of this piece that's in the span. Its core is a share of the run's, and not of
@@ -105,7 +126,7 @@ fn first_piece(rest: Span, assays: Table<Grade>, runs: Table<Length>) -> Piece {
 pub fn Piece.part_in(self, span: Span, runs: Table<Length>) -> Piece {
   if span.contains(@span) { return self }
   part = Span { top: max(@span.top, span.top), bottom: min(@span.bottom, span.bottom) }
-  Piece { span: part, grade: @grade, core: share_at(runs, part) }
+  piece_of(part, @grade, runs)
 }
 
 pub proof fn part_is_cut_too(piece: Piece, span: Span, assays: Table<Grade>, runs: Table<Length>) {

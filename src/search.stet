@@ -4,7 +4,7 @@
 // It takes n log n steps for n pieces, so that it can run again as a criterion is stepped.
 import ./holes { Hole }
 import ./pieces { Piece }
-import ./stretches { Criteria, Stretch, are_apart, ore, waste }
+import ./stretches { Criteria, Stretch, added_waste, are_apart, ore }
 
 // The pieces from `first` up to `end`.
 data Range { first: Size, end: Size }
@@ -64,9 +64,8 @@ fn Starts.best_up_to(self, surplus: Int) -> Start? {
 fn zones(pieces: [Piece], criteria: Criteria) -> List<Range> {
   var found = List<Range>(), run = 0
   for at, piece in pieces {
-    own_waste = waste(piece, criteria.grade)
-    run += own_waste
-    if ore(piece, criteria.grade) == 0 or own_waste > criteria.max_waste { continue }
+    run += added_waste(piece, criteria.grade)
+    if ore(piece, criteria.grade) == 0 or piece.run_loss > criteria.max_waste { continue }
 
     if run <= criteria.max_waste and found.size > 0 {
       found[found.size - 1].end = at + 1
@@ -74,7 +73,7 @@ fn zones(pieces: [Piece], criteria: Criteria) -> List<Range> {
       found.push(Range { first: at, end: at + 1 })
     }
 
-    run = own_waste
+    run = piece.run_loss
   }
 
   found

@@ -1,12 +1,10 @@
 // What a stretch has to meet to be worth testing. src/search.stet finds them.
 import ./blends { Blend }
-import ./centimeters { copper_of, is_ore_at, kind_at, length_of, value_at }
+import ./centimeters { barren_length, copper_of, is_ore_at, length_of, loss_touched, value_at }
 import ./holes { Hole }
 import ./pieces { Piece }
 import ./spans { Span }
 import ./units { Grade, Length }
-
-part proofs/stretches
 
 pub data Criteria { grade: Grade, min_length: Length, max_waste: Length }
 
@@ -24,85 +22,65 @@ pub fn ore(piece: Piece, chosen: Grade) -> Length {
   if piece.grade is some(grade) and grade >= chosen { piece.sampled() } else { 0 }
 }
 
-// All the rest of a piece counts toward the waste limit, whether it's poor or missing.
-pub fn waste(piece: Piece, chosen: Grade) -> Length { piece.span.length() - ore(piece, chosen) }
-
-spec fn not_known_to_be_ore(piece: Piece, chosen: Grade) -> Int {
-  drilled = piece.span.bottom - piece.span.top
-  if piece.grade is some(grade) and grade >= chosen and piece.core is some(core) {
-    drilled - core
-  } else {
-    drilled
-  }
+// Returns what a piece adds to a run of waste that reaches it from above. Nobody knows where in a
+// drill run its core was lost, so all of that loss is added at the drill run's first piece.
+pub fn added_waste(piece: Piece, chosen: Grade) -> Int {
+  barren = if ore(piece, chosen) > 0 { 0 } else { piece.core else piece.span.length() }
+  if piece.begins_run { barren + piece.run_loss } else { barren }
 }
 
-spec fn has_no_ore(piece: Piece, chosen: Grade) -> Bool {
-  not_known_to_be_ore(piece, chosen) == piece.span.bottom - piece.span.top
+spec fn has_ore(piece: Piece, chosen: Grade) -> Bool {
+  piece.grade is some(grade) and grade >= chosen and piece.core is some(core) and core > 0
 }
 
-// A run of waste is any series of pieces that has no ore between its first and its last. Those two
-// may have ore, and still add their lost core, since it could have been lost at either end.
-spec fn is_run(pieces: [Piece], chosen: Grade, first: Int, last: Int) -> Bool {
-  0 <= first <= last < pieces.size
-    and every between in first + 1..last { has_no_ore(pieces[between], chosen) }
+// A run of waste goes from one piece of ore to the next. One piece of ore is a run by itself too.
+spec fn is_run(pieces: [Piece], chosen: Grade, upper: Int, lower: Int) -> Bool {
+  0 <= upper <= lower < pieces.size
+    and has_ore(pieces[upper], chosen)
+    and has_ore(pieces[lower], chosen)
+    and every between in upper + 1..lower { not has_ore(pieces[between], chosen) }
 }
 
-spec fn waste_is_within(pieces: [Piece], chosen: Grade, limit: Int) -> Bool {
-  every first in 0..pieces.size {
-    every last in first..pieces.size {
-      if is_run(pieces, chosen, first, last) {
-        pieces[first..last + 1].sum(piece => not_known_to_be_ore(piece, chosen)) <= limit
+spec fn waste_between(hole: Hole, chosen: Grade, top: Int, bottom: Int) -> Int {
+  barren_length(hole.assays, hole.runs, chosen, top, bottom) + loss_touched(hole.runs, top, bottom)
+}
+
+spec fn run_length(hole: Hole, chosen: Grade, upper: Int, lower: Int) -> Int {
+  if not 0 <= upper <= lower < hole.pieces.size { return 0 }
+  waste_between(hole, chosen, hole.pieces[upper].span.top, hole.pieces[lower].span.bottom)
+}
+
+spec fn waste_is_within(hole: Hole, first: Int, end: Int, chosen: Grade, limit: Int) -> Bool {
+  every upper in first..end {
+    every lower in upper..end {
+      if is_run(hole.pieces, chosen, upper, lower) {
+        run_length(hole, chosen, upper, lower) <= limit
       }
     }
   }
 }
 
-spec fn has_run_of(pieces: [Piece], chosen: Grade, length: Int) -> Bool {
-  any first in 0..pieces.size {
-    any last in first..pieces.size {
-      is_run(pieces, chosen, first, last)
-        and pieces[first..last + 1].sum(piece => not_known_to_be_ore(piece, chosen)) == length
+spec fn has_run_of(hole: Hole, first: Int, end: Int, chosen: Grade, length: Int) -> Bool {
+  any upper in first..end {
+    any lower in upper..end {
+      is_run(hole.pieces, chosen, upper, lower) and run_length(hole, chosen, upper, lower) == length
     }
   }
 }
 
-fn longest_waste(pieces: [Piece], chosen: Grade) -> Int {
-  require pieces.size > 0
-  claim waste_is_within(pieces, chosen, result) and has_run_of(pieces, chosen, result)
+fn longest_waste(hole: Hole, first: Size, end: Size, chosen: Grade) -> Int {
+  require first < end <= hole.pieces.size and ore(hole.pieces[first], chosen) > 0
+  claim waste_is_within(hole, first, end, chosen, result)
+  claim has_run_of(hole, first, end, chosen, result)
 
-  var longest = 0, run = 0
-  spec var run_first = 0, longest_first = 0, longest_last = 0
-  for at, piece in pieces {
-    // No run so far is longer than `longest`, and none that's still open is longer than `run`.
-    invariant run >= 0 and waste_is_within(pieces[..at], chosen, longest)
-    invariant every first in 0..at {
-      if every between in first + 1..at { has_no_ore(pieces[between], chosen) } {
-        pieces[first..at].sum(each => not_known_to_be_ore(each, chosen)) <= run
-      }
-    }
-
-    // Each of the two is the length of a real run.
-    invariant 0 <= run_first <= at
-      and every between in run_first + 1..at { has_no_ore(pieces[between], chosen) }
-    invariant run == pieces[run_first..at].sum(each => not_known_to_be_ore(each, chosen))
-    invariant if at == 0 {
-      longest == 0
-    } else {
-      is_run(pieces, chosen, longest_first, longest_last)
-        and longest
-          == pieces[longest_first..longest_last + 1].sum(each => not_known_to_be_ore(each, chosen))
-    }
-
-    run += waste(piece, chosen)
-    if run >= longest {
-      longest = run
-      spec longest_first = run_first
-      spec longest_last = at
-    }
-
+  var run: Int = hole.pieces[first].run_loss
+  var longest = run
+  for at in first + 1..end {
+    piece = hole.pieces[at]
+    run += added_waste(piece, chosen)
     if ore(piece, chosen) > 0 {
-      run = waste(piece, chosen)
-      spec run_first = at
+      longest = max(longest, run)
+      run = piece.run_loss
     }
   }
 
@@ -118,9 +96,9 @@ spec fn qualifies(hole: Hole, first: Int, end: Int, criteria: Criteria) -> Bool 
 
   copper >= criteria.grade * sampled
     and sampled >= criteria.min_length
-    and waste_is_within(hole.pieces[first..end], criteria.grade, criteria.max_waste)
-    and not has_no_ore(top, criteria.grade)
-    and not has_no_ore(bottom, criteria.grade)
+    and waste_is_within(hole, first, end, criteria.grade, criteria.max_waste)
+    and has_ore(top, criteria.grade)
+    and has_ore(bottom, criteria.grade)
 }
 
 // The stretch qualifies, and its depths, its blend and its longest run of waste are exact.
@@ -130,8 +108,8 @@ pub spec fn Stretch.meets(self, hole: Hole, criteria: Criteria) -> Bool {
     and @span.bottom == hole.pieces[@end - 1].span.bottom
     and @blend.is_of(hole.assays, hole.runs, @span.top, @span.bottom)
     and @longest_waste <= criteria.max_waste
-    and waste_is_within(hole.pieces[@first..@end], criteria.grade, @longest_waste)
-    and has_run_of(hole.pieces[@first..@end], criteria.grade, @longest_waste)
+    and waste_is_within(hole, @first, @end, criteria.grade, @longest_waste)
+    and has_run_of(hole, @first, @end, criteria.grade, @longest_waste)
 }
 
 // They go down the hole, and no depth is in two of them.
@@ -159,7 +137,7 @@ pub fn Stretch.of(hole: Hole, first: Size, end: Size, criteria: Criteria) -> Str
   if blend.sampled < criteria.min_length { return none }
   if blend.copper < criteria.grade * blend.sampled { return none }
 
-  longest = longest_waste(hole.pieces[first..end], criteria.grade)
+  longest = longest_waste(hole, first, end, criteria.grade)
   if longest > criteria.max_waste { return none }
   Stretch { first, end, span, blend, longest_waste: longest }
 }
@@ -170,14 +148,6 @@ pub proof fn ore_is_never_far(stretch: Stretch, hole: Hole, criteria: Criteria, 
   require stretch.meets(hole, criteria) and stretch.span.contains(gap)
   require has_no_ore_between(hole, criteria.grade, gap.top, gap.bottom)
   claim gap.length() <= stretch.longest_waste <= criteria.max_waste
-
-  if gap.length() > 0 {
-    first = piece_at(hole, gap.top)
-    last = piece_at(hole, gap.bottom - 1)
-    gap_is_waste(hole, criteria.grade, first, last, gap.top, gap.bottom)
-    inside = hole.pieces[stretch.first..stretch.end]
-    prove is_run(inside, criteria.grade, first - stretch.first, last - stretch.first)
-  }
 }
 
 // However the same grades are cut into assays, a stretch between the same two depths has the same

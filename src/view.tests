@@ -186,7 +186,7 @@ test "the heading and the help say that a label's length is sampled, at 80 colum
 }
 
 test "n and p put the cursors around each stretch in turn" {
-  first = "A 26.00 to B 48.00  22.00 m blends to 1.228% Cu  #1, waste run 0.46 m"
+  first = "A 26.00 to B 48.00  22.00 m blends to 1.228% Cu  #1, waste run 1.00 m"
   expect screen_after(sample_app(), each("n", "nnp", "nnnnnn", "ppppp", "jjjp")).contains(first)
   expect screen_after(sample_app(), "jjjn").contains("A 92.00 to B 104.00")
 }
