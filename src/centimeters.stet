@@ -73,13 +73,13 @@ pub spec fn whole_loss(run: Interval<Length>) -> Int {
   if run.value is some(core) { run.span.bottom - run.span.top - core } else { 0 }
 }
 
+pub spec fn loss_if_touched(run: Interval<Length>, top: Int, bottom: Int) -> Int {
+  if run.span.top < bottom and top < run.span.bottom { whole_loss(run) } else { 0 }
+}
+
 // Adds up the whole loss of each drill run that has a centimeter between those depths.
 pub spec fn loss_touched(runs: Table<Length>, top: Int, bottom: Int) -> Int {
-  runs.intervals.sum(run => if run.span.top < bottom and top < run.span.bottom {
-    whole_loss(run)
-  } else {
-    0
-  })
+  runs.intervals.sum(run => loss_if_touched(run, top, bottom))
 }
 
 // Counts the centimeters that are neither ore nor lost: poor core, unassayed core and unlogged

@@ -1,10 +1,14 @@
 // What a stretch has to meet to be worth testing. src/search.stet finds them.
 import ./blends { Blend }
-import ./centimeters { barren_length, copper_of, is_ore_at, length_of, loss_touched, value_at }
+import ./centimeters {
+  barren_length, copper_of, is_ore_at, length_of, loss_if_touched, loss_touched, value_at,
+}
 import ./holes { Hole }
 import ./pieces { Piece }
 import ./spans { Span }
 import ./units { Grade, Length }
+
+part proofs/stretches
 
 pub data Criteria { grade: Grade, min_length: Length, max_waste: Length }
 
@@ -75,12 +79,38 @@ fn longest_waste(hole: Hole, first: Size, end: Size, chosen: Grade) -> Int {
 
   var run: Int = hole.pieces[first].run_loss
   var longest = run
+  spec var upper: Int = first, longest_upper: Int = first, longest_lower: Int = first
+  proof run_opens(hole, chosen, first)
   for at in first + 1..end {
+    // `run` is the waste since the last piece of ore, which is `upper`.
+    invariant first <= upper < at and has_ore(hole.pieces[upper], chosen)
+    invariant every between in upper + 1..at { not has_ore(hole.pieces[between], chosen) }
+    invariant run == run_length(hole, chosen, upper, at - 1)
+
+    // `longest` is the length of a real run, and none so far is longer.
+    invariant first <= longest_upper <= longest_lower < at
+    invariant is_run(hole.pieces, chosen, longest_upper, longest_lower)
+    invariant longest == run_length(hole, chosen, longest_upper, longest_lower)
+    invariant waste_is_within(hole, first, at, chosen, longest)
+
     piece = hole.pieces[at]
+    proof run_grows(hole, chosen, upper, at)
     run += added_waste(piece, chosen)
     if ore(piece, chosen) > 0 {
-      longest = max(longest, run)
+      proof run_opens(hole, chosen, at)
+      proof waste_grows_with_its_depths(hole, chosen, piece.span, Span {
+        top: hole.pieces[upper].span.top,
+        bottom: piece.span.bottom,
+      })
+
+      if run > longest {
+        longest = run
+        spec longest_upper = upper
+        spec longest_lower = at
+      }
+
       run = piece.run_loss
+      spec upper = at
     }
   }
 
