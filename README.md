@@ -73,9 +73,9 @@ longer than its share, and a sample of ore that was really all lost joins two ru
 
 ## What's proved
 The proofs begin with the rows that were read from the files, and end with the numbers that are
-handed to the drawing code. They say nothing about a call that panics. They all take a run's loss
-to be spread evenly. If it was really lost in one place, the core may have a longer gap than a
-stretch's waste run says, and a sample may have more or less weight than it was given.
+handed to the drawing code. They say nothing about a call that panics. Where they speak of sampled
+core or ore, they take a run's loss to be spread evenly. If it was really lost in one place, a sample
+may have more or less weight than it was given, and a gap may be longer, as said above.
 
 - **Tables.** Sorting a table keeps every row. No hole is left out or listed twice, and each
   reaches over all the rows of its three tables.
@@ -89,6 +89,8 @@ stretch's waste run says, and a sample may have more or less weight than it was 
 - **Grades.** A blend's grade is the mean weighted by sampled length, rounded down. It lies between
   the lowest and the highest grade that was sampled, whatever is missing, and with no sample
   there's no grade.
+- **Waste.** However the same grades are cut into assays, a stretch between the same two depths has
+  the same waste run.
 - **The viewer** always holds just the stretches that a fresh search of the open hole would find,
   with the current criteria.
 - **The scale.** Zooming, fitting and resizing change no stretch, criterion or cursor, and so not

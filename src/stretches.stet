@@ -1,14 +1,15 @@
 // What a stretch has to meet to be worth testing. src/search.stet finds them.
 import ./blends { Blend }
 import ./centimeters {
-  barren_length, copper_of, is_ore_at, length_of, loss_if_touched, loss_touched, value_at,
+  barren_length, copper_of, is_ore_at, kind_at, length_of, loss_if_touched, loss_touched, value_at,
+  whole_loss,
 }
 import ./holes { Hole }
 import ./pieces { Piece }
 import ./spans { Span }
 import ./units { Grade, Length }
 
-part proofs/stretches
+part proofs/stretches, proofs/gaps
 
 pub data Criteria { grade: Grade, min_length: Length, max_waste: Length }
 
@@ -178,6 +179,15 @@ pub proof fn ore_is_never_far(stretch: Stretch, hole: Hole, criteria: Criteria, 
   require stretch.meets(hole, criteria) and stretch.span.contains(gap)
   require has_no_ore_between(hole, criteria.grade, gap.top, gap.bottom)
   claim gap.length() <= stretch.longest_waste <= criteria.max_waste
+
+  if gap.length() > 0 {
+    no_ore_is_all_waste(hole, criteria.grade, gap.top, gap.bottom)
+    spread_loss_is_touched(hole, gap.top, gap.bottom)
+    gap_is_within_limit(stretch, hole, criteria, gap)
+  } else {
+    run_opens(hole, criteria.grade, stretch.first)
+    prove is_run(hole.pieces, criteria.grade, stretch.first, stretch.first)
+  }
 }
 
 // However the same grades are cut into assays, a stretch between the same two depths has the same
@@ -190,12 +200,18 @@ pub proof fn cutting_assays_keeps_the_waste_run(
   criteria: Criteria,
 ) {
   require stretch.meets(hole, criteria) and other.meets(recut, criteria)
-  require stretch.span == other.span and hole.runs == recut.runs
-  require every depth: Int {
+  require stretch.span == other.span and has_same_core(hole, recut)
+  claim stretch.longest_waste == other.longest_waste
+
+  recut_run_is_no_shorter(stretch, hole, other, recut, criteria)
+  recut_run_is_no_shorter(other, recut, stretch, hole, criteria)
+}
+
+// The holes have the same drill runs, and the same grade at every depth.
+spec fn has_same_core(hole: Hole, recut: Hole) -> Bool {
+  hole.runs == recut.runs and every depth: Int {
     value_at(hole.assays, depth) == value_at(recut.assays, depth)
   }
-
-  claim stretch.longest_waste == other.longest_waste
 }
 
 spec fn has_no_ore_between(hole: Hole, chosen: Grade, top: Int, bottom: Int) -> Bool {
