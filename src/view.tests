@@ -293,6 +293,25 @@ test "another hole opens whole, with the same criteria" {
   expect screen_after(sample_app(), "]]") == screen_after(sample_app(), "")
 }
 
+test "holes are told apart under the headings that exports use" {
+  app = app_of(
+    "BHID,from,to,rock\nA,0,12,Skarn",
+    "Hole_ID,from,to,cu\nB,0,12,2",
+    "dhid,from,to,recovered\nC,0,12,12",
+  )
+  for at, name in ["A", "B", "C"] {
+    screen = screen_after(app, "]".repeat(at))
+    expect screen.starts_with("{name} ({at + 1} of 3)") and screen.contains("0 stretches")
+  }
+}
+
+test "one hole is lined up, though each file has its own heading for it" {
+  grades = each("Hole_ID,from,to,cu\nA,0,12,2", "Hole_ID,hole,from,to,cu\n17,A,0,12,2")
+  app = app_of("BHID,from,to,rock\nA,0,12,Skarn", grades, "dhid,from,to,recovered\nA,0,12,12")
+  screen = screen_after(app, "")
+  expect screen.starts_with("A  0.00–12.00 m") and screen.contains("1 stretch ")
+}
+
 test "with one hole, the hole keys change nothing" {
   expect screen_after(small_app(), "jj+]") == screen_after(small_app(), "jj+")
 }
