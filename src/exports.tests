@@ -71,6 +71,13 @@ const lists: List<Text> = [",", ";", "\t", "|"].map(separator => "x{separator}".
 const other_headings: List<Text> = ["note", "Note ", "note; by, on", ""] + lists
 const notes: List<Text> = ["", "", "", "12", "1,5", "soft; wet; red", "a|b", "a\tb", "two\nlines"]
 
+// A file's hole column is the first of these that it has, so later ones may be other columns.
+const hole_headings: List<Text> = ["hole", "hole_id", "holeid", "bhid", "dhid"]
+
+fn in_any_case(edit rng: Rng, heading: Str) -> Text {
+  pick(edit rng, [Text(heading), heading.upper_ascii(), heading[..1].upper_ascii() + heading[1..]])
+}
+
 fn typed(edit rng: Rng, cell: Str, separator: Str, adds_quotes: Bool) -> Text {
   padded = if rng.below(6) == 0 { " {cell} " } else { Text(cell) }
   needs_quotes = cell.contains(separator) or cell.contains("\"") or cell.contains("\n")
@@ -86,12 +93,22 @@ pub fn Export.write(self, edit rng: Rng) -> (Text, List<Int>) {
   separator = pick<Text>(edit rng, [",", ",", ";", "\t", "|"])
   line_end = pick<Text>(edit rng, ["\n", "\r\n"])
   adds_quotes = rng.below(2) == 0
-  var headings: List<Text> = ["from", "To", @column.upper_ascii(), "Hole"]
-  var order: List<Int> = [0, 1, 2]
-  if @has_holes { order.push(3) }
+  rank = rng.below(hole_headings.size)
+  var headings: List<Text> = [
+    "from",
+    "To",
+    @column.upper_ascii(),
+    in_any_case(edit rng, hole_headings[rank]),
+  ]
+  var order: List<Int> = [0, 1, 2], ignored = copy other_headings
+  if @has_holes {
+    order.push(3)
+    for later in hole_headings[rank + 1..] { ignored.push(in_any_case(edit rng, later)) }
+  }
+
   for _ in 0..rng.below(4) {
     order.push(headings.size)
-    headings.push(pick(edit rng, other_headings))
+    headings.push(pick(edit rng, ignored))
   }
 
   rng.shuffle(edit order)
