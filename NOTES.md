@@ -4,9 +4,6 @@
 4. **Should a recovery above 100%, or a grade such as `<0.01` or `-99`, be accepted?** Here the
    file is refused, with the line. Guessing could turn a percentage into full recovery, or a code
    for "no sample" into a grade.
-8. **Should `BHID` or `hole_id` count as the hole column?** Here they're ignored like any other. So
-   if each file has one hole under such a heading, three different holes are lined up as one, with
-   no warning.
 9. **Should a cell be allowed to span lines?** Here it is, as in any CSV. So two ditto marks (`"`)
    typed by hand in a notes column make one cell, and the rows that it covers are dropped with no
    warning. Refusing such cells would also refuse a spreadsheet's notes of several lines.

@@ -46,8 +46,13 @@ Each is a CSV file in UTF-8 with a header, and has intervals of its own.
 | Recovery | `from`, `to`, `recovered` | Meters of core from that drill run |
 
 Depths are meters, to the centimeter, down to 20,000. A blank value or a gap means "not measured".
-For several holes, give all three files a `hole` column. Other columns are ignored, and rows may be
-in any order. Intervals that overlap, and numbers that don't fit, are refused with their line.
+Other columns are ignored, and rows may be in any order. Intervals that overlap, and numbers that
+don't fit, are refused with their line.
+
+For several holes, give all three files a hole column. It's the first of these that a file has, in
+any letter case: `hole`, `hole_id`, `holeid`, `bhid`, `dhid`. Each file may use a different one.
+**Any other heading is ignored,** so three files headed `Drillhole` are lined up as one hole, even if
+they name three different ones.
 
 ## How it works
 - **Sampled length** is core that was both recovered and assayed. The tables don't say where in a

@@ -17,6 +17,9 @@ data Row<T> { line: Size, interval: Interval<T> }
 // How many cells a row has, and the positions of those that are read.
 data Columns { count: Size, hole: Size?, from: Size, to: Size, value: Size }
 
+// A file's hole column is the first of these that it has, wherever that is in its header.
+const hole_headings: [Str; 5] = ["hole", "hole_id", "holeid", "bhid", "dhid"]
+
 pub fn text_of(contents: [u8]) -> Str {
   if contents.utf8() is some(text) { return text }
   at = contents.split('\n').list().find_where(line => line.utf8() is none)
@@ -149,7 +152,8 @@ fn read_headings(edit reader: csv.Reader) -> List<Text> {
 }
 
 fn find_columns(headings: [Text], column: Str) -> Columns {
-  for name in ["hole", "from", "to", column] {
+  hole = hole_headings.first_where(name => headings.has(name)) else "hole"
+  for name in [hole, "from", "to", column] {
     if headings.count(heading => heading == name) > 1 {
       fail Problem { message: "the header has more than one {name} column" }
     }
@@ -157,7 +161,7 @@ fn find_columns(headings: [Text], column: Str) -> Columns {
 
   Columns {
     count: headings.size,
-    hole: headings.find("hole"),
+    hole: headings.find(hole),
     from: headings.find("from") else fail missing("from", column),
     to: headings.find("to") else fail missing("to", column),
     value: headings.find(column) else fail missing(column, column),

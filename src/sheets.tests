@@ -47,6 +47,12 @@ test "a column that's read can't be there twice" {
     == "the header has more than one {name} column"
 }
 
+test "the hole column can't be there twice, under any of its headings" {
+  name = each("hole_id", "holeid", "bhid", "dhid")
+  expect grades_problem("{name},from,to,cu,{name.upper_ascii()}\nA,0,2,1,B")
+    == "the header has more than one {name} column"
+}
+
 test "a blank is not a zero" {
   expect read_grades("from,to,cu\n0,1,\n1,2,0").table_for("").intervals.map(row => row.value)
     == [none, 0]
