@@ -103,6 +103,22 @@ test "intervals that overlap are refused with both lines" {
     == "line 2: its depths overlap those on line 4"
 }
 
+fn swallowed_at(line: Int) -> Text { "line {line}: a quote here seems to swallow a row" }
+
+test "two ditto marks are refused, where the first one is" {
+  text = "from,to,cu,notes\n0,3,1,vein\n3,6,1,\"\n6,9,0.1,\"\n9,12,1,x"
+  expect grades_problem(text) == swallowed_at(3)
+}
+
+test "a note may still span lines" {
+  holes = holes_from(
+    "from,to,rock\n0,12,Skarn",
+    "from,to,cu,notes\n0,3,1,vein\n3,6,1,\"broken,\nsee photo 2\"\n6,9,0.1,\n9,12,1,x",
+    "from,to,recovered\n0,12,12",
+  )
+  expect holes[0].blend(Span.between(0, 1200)).grade() == 7750
+}
+
 test "a file with the wrong header, or none, is refused" {
   expect grades_problem("from,to,rock\n0,1,Tuff")
     == "the header has no cu column (it needs from, to and cu)"
