@@ -110,6 +110,24 @@ test "two ditto marks are refused, where the first one is" {
   expect grades_problem(text) == swallowed_at(3)
 }
 
+test "a swallowed row is blamed on the line where its cell begins, and not its row" {
+  text = "\u{feff}\nfrom,to,cu,a,b\n\n0,3,1,\"two\nlines\",\"\n\n3,6,1,x,\""
+  expect grades_problem(text) == swallowed_at(5)
+}
+
+test "a note is taken for a row just when a later line has numbers under both from and to" {
+  for line in ["6,9,x", "3.048, -1 ,x", "9,6\nx"] {
+    expect grades_problem("from,to,cu,note\n0,3,1,\"x\n{line}\"") == swallowed_at(2)
+  }
+
+  for line in ["6", "6,", "6,x,9,x", "x,6,9,x", "6;9;x", "6,9"] {
+    expect grades_problem("from,to,cu,note\n0,3,1,\"x\n{line}\"") == ""
+  }
+
+  // The rest of the note's last line counts too, even though it's the note's own row.
+  expect grades_problem("note,from,to,cu\n\"two\nlines\",0,3,1") == swallowed_at(2)
+}
+
 test "a note may still span lines" {
   holes = holes_from(
     "from,to,rock\n0,12,Skarn",
@@ -278,4 +296,36 @@ test "a table with typing errors is read as it now stands, or refused with its l
   }
 
   expect 500 < accepted < 4500
+}
+
+test "no row is lost between two ditto marks, whichever lines and columns they're in" {
+  var rng = random.new(1)
+  for _ in 0..2000 {
+    column = pick<Text>(edit rng, ["rock", "cu", "recovered"])
+    var headings: List<Text> = ["from", "to", column, "note", "note", "note"]
+    rng.shuffle(edit headings)
+    var lines: List<List<Text>> = [headings]
+    for top in 0..5 {
+      lines.push(headings.map(heading => match heading {
+        "from" => pick(edit rng, ["{top}", " {top}.00 "])
+        "to" => "{top + 1}"
+        "note" => pick<Text>(edit rng, ["", "vein", "12"])
+        else => "1"
+      }))
+    }
+
+    // The first may be in the header, so long as it comes after the columns that are needed.
+    notes = [0, 1, 2, 3, 4, 5].filter(at => headings[at] == "note")
+    opening = pick(edit rng, notes)
+    highest = if headings[opening..].all(heading => heading == "note") { 0 } else { 1 }
+    first = highest + rng.below(lines.size - 1 - highest)
+    second = first + 1 + rng.below(lines.size - 1 - first)
+    lines[first][opening] = "\""
+    lines[second][pick(edit rng, notes)] = "\""
+
+    separator = pick<Text>(edit rng, [",", ";", "\t", "|"])
+    line_end = pick<Text>(edit rng, ["\n", "\r\n"])
+    text = lines.map(cells => cells.join(separator)).join(line_end)
+    expect problem_with(column, text) == swallowed_at(first + 1)
+  }
 }
