@@ -4,9 +4,6 @@
 4. **Should a recovery above 100%, or a grade such as `<0.01` or `-99`, be accepted?** Here the
    file is refused, with the line. Guessing could turn a percentage into full recovery, or a code
    for "no sample" into a grade.
-9. **Should a cell be allowed to span lines?** Here it is, as in any CSV. So two ditto marks (`"`)
-   typed by hand in a notes column make one cell, and the rows that it covers are dropped with no
-   warning. Refusing such cells would also refuse a spreadsheet's notes of several lines.
 
 ## Rules that must always hold
 1. A blend weights each grade by the length of core that was sampled.

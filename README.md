@@ -54,6 +54,12 @@ any letter case: `hole`, `hole_id`, `holeid`, `bhid`, `dhid`. Each file may use 
 **Any other heading is ignored,** so three files headed `Drillhole` are lined up as one hole, even if
 they name three different ones.
 
+A quoted cell may span lines, but two ditto marks (`"`) make such a cell too, and would hide the rows
+that it covers. So the file is refused if a later line that the cell reaches, cut at each separator
+with no regard to quotes, has numbers under both `from` and `to`. A real note can look like that, as
+when its column comes before the depths, and then has to be put on one line. A hidden row that lacks
+either number isn't noticed.
+
 ## How it works
 - **Sampled length** is core that was both recovered and assayed. The tables don't say where in a
   run its core was lost, so the loss is spread evenly over the run, in whole centimeters.

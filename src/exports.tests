@@ -88,6 +88,16 @@ fn typed(edit rng: Rng, cell: Str, separator: Str, adds_quotes: Bool) -> Text {
   }
 }
 
+// In `order`, the columns from and to are 0 and 1.
+fn looks_like_a_row(line: Str, separator: Str, order: [Int]) -> Bool {
+  var numbers = 0
+  for at, cell in line.split_text(separator).list().first_items(order.size) {
+    if order[at] <= 1 and cell.trim().to_float() is not none { numbers += 1 }
+  }
+
+  numbers == 2
+}
+
 // Returns the file's text, and the line where each row begins.
 pub fn Export.write(self, edit rng: Rng) -> (Text, List<Int>) {
   separator = pick<Text>(edit rng, [",", ",", ";", "\t", "|"])
@@ -127,9 +137,12 @@ pub fn Export.write(self, edit rng: Rng) -> (Text, List<Int>) {
       cells.push(if lists.has(heading) { heading } else { pick(edit rng, notes) })
     }
 
-    text += (order.map(at => typed(edit rng, cells[at], separator, adds_quotes)) + row.extra).join(
-      separator
-    )
+    typed_cells = order.map(at => typed(edit rng, cells[at], separator, adds_quotes))
+    typed_row = (typed_cells + row.extra).join(separator)
+
+    // A file is refused if a note's later line looks like a row, so such a note goes on one line.
+    is_refused = typed_row.lines()[1..].any(line => looks_like_a_row(line, separator, order))
+    text += if is_refused { typed_row.replace("\n", " ") } else { typed_row }
   }
 
   if rng.below(2) == 0 { text += line_end }

@@ -108,10 +108,13 @@ fn read_rows<T: Owned + Copy>(
   column: Str,
   read_value: fn(Str, Span) -> T fails Problem,
 ) -> Map<Text, List<Row<T>>> {
+  separator = separator_of(text, column)
+
   // A named reader would refuse a repeated heading, even in the columns that are ignored.
-  var reader = csv.reader(text, separator_of(text, column))
+  var reader = csv.reader(text, separator)
   columns = find_columns(read_headings(edit reader), column)
   reader.max_cells = columns.count
+  check_quotes(text, separator, columns)
 
   var rows = Map<Text, List<Row<T>>>()
   while reader.next() {
@@ -134,6 +137,36 @@ fn read_rows<T: Owned + Copy>(
   }
 
   rows
+}
+
+// Two ditto marks are valid CSV, for one cell that holds all the rows between them. So this refuses
+// a cell that reaches a later line which looks like a row. It has a reader of its own, since such a
+// cell may be in the header, or leave its row with too many cells.
+fn check_quotes(text: Str, separator: csv.Separator, columns: Columns) {
+  // Most files have no cell that spans lines, and needn't be read twice.
+  if not text.has('"') or text.split('\n').all(line => line.count("\"") % 2 == 0) { return }
+
+  lines = text.lines()
+  var reader = csv.reader(text, separator)
+
+  // Text that isn't CSV is refused when the rows are read.
+  while reader.next() catch _ { false } {
+    var line = reader.line
+    for cell in reader.row {
+      // Lines are numbered from 1, so `lines[line]` is the one after the cell begins.
+      last_line = line + cell.count("\n")
+      if lines[line..last_line].any(later => has_depths(later, separator, columns)) {
+        fail Problem { message: "line {line}: a quote here seems to swallow a row" }
+      }
+
+      line = last_line
+    }
+  }
+}
+
+// Any number counts, even one that would be refused as a depth.
+fn has_depths(line: Str, separator: csv.Separator, columns: Columns) -> Bool {
+  [columns.from, columns.to].all(at => line.split(separator).get(at)?.trim().to_float() is not none)
 }
 
 // Returns the separator that finds the most of the needed columns in the header, so that neither
