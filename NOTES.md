@@ -14,7 +14,8 @@
 4. No core is in two stretches, and no other choice of stretches would hold more ore.
 5. Splitting intervals preserves their total length to the centimeter, both drilled and recovered.
 6. The scale changes only the picture, and never a stretch or the blend between the cursors.
-7. A table is read exactly as it's written, or refused with its line.
+7. A table is read exactly as it's written, or refused with its line. The only value that isn't
+   taken as written is a grade below a detection limit, such as `<0.01`, which is sampled core at 0%.
 8. Cutting an assay into shorter ones of the same grade never changes the waste run between the same
    two ends of a stretch.
 

@@ -49,6 +49,10 @@ Depths are meters, to the centimeter, down to 20,000. A blank value or a gap mea
 Other columns are ignored, and rows may be in any order. Intervals that overlap, and numbers that
 don't fit, are refused with their line.
 
+The only value that isn't taken as written:
+- A grade such as `<0.01` or `< 0.01` is below the lab's detection limit. It's sampled core, and
+  counts at 0%. The number has to be a valid grade above 0. `>10` and `-99` are refused.
+
 For several holes, give all three files a hole column. It's the first of these that a file has, in
 any letter case: `hole`, `hole_id`, `holeid`, `bhid`, `dhid`. Each file may use a different one.
 **Any other heading is ignored,** so three files headed `Drillhole` are lined up as one hole, even if

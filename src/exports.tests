@@ -27,6 +27,13 @@ fn spelling(edit rng: Rng, units: Int, places: Int) -> Text {
   pick(edit rng, [plain, plain.without_trailing_zeros(), "{plain}00", "0{plain}"])
 }
 
+// A grade of 0 may be written as below any detection limit.
+fn grade_spelling(edit rng: Rng, grade: Int) -> Text {
+  if grade > 0 or rng.below(2) == 0 { return spelling(edit rng, grade, 4) }
+  limit = pick(edit rng, [1, 100, 5000, 1_000_000])
+  "<" + " ".repeat(rng.below(3)) + spelling(edit rng, limit, 4)
+}
+
 fn cells_of(edit rng: Rng, hole: Str, top: Depth, bottom: Depth, value: Text?) -> Cells {
   Cells {
     hole,
@@ -45,7 +52,7 @@ pub fn exports_of(edit rng: Rng, holes: [NamedTables]) -> List<Export> {
     }
 
     for (top, bottom, grade) in hole.tables.assays {
-      value = grade.map(units => spelling(edit rng, units, 4))
+      value = grade.map(units => grade_spelling(edit rng, units))
       grades.push(cells_of(edit rng, hole.name, top, bottom, value))
     }
 

@@ -30,9 +30,17 @@ pub fn text_of(contents: [u8]) -> Str {
 pub fn read_rocks(text: Str) -> Sheet<Text> { read_sheet(text, "rock", (cell, _) => Text(cell)) }
 
 pub fn read_grades(text: Str) -> Sheet<Grade> {
-  read_sheet(text, "cu", (cell, _) => {
-    units.parse_percent(cell) else fail misfit("cu", cell, "blank, or {units.percent_format}")
-  })
+  read_sheet(text, "cu", (cell, _) => read_grade(cell))
+}
+
+// Core that's below the laboratory's detection limit, as in <0.01, was assayed, and counts at 0%.
+fn read_grade(cell: Str) -> Grade {
+  if cell.strip_prefix("<") is some(limit) {
+    if units.parse_percent(limit.trim()) is some(grade) and grade > 0 { return 0 }
+    fail misfit("cu", cell, "< and a detection limit above 0, which is {units.percent_format}")
+  }
+
+  units.parse_percent(cell) else fail misfit("cu", cell, "blank, or {units.percent_format}")
 }
 
 pub fn read_recovery(text: Str) -> Sheet<Length> {

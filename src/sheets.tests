@@ -59,6 +59,11 @@ test "a blank is not a zero" {
   expect read_recovery("from,to,recovered\n0,1, ").table_for("").intervals[0].value is none
 }
 
+test "a detection limit has to be a grade above 0" {
+  cell = each("<", "<0", "<-0", "<-1", "<0.00001", "<100.0001", "<<1", "<=1", "1<", ">10", "-99")
+  expect grades_problem("from,to,cu\n0,6,1\n6,12,{cell}").starts_with("line 3: cu is \"{cell}\"")
+}
+
 test "holes are kept apart, and one may be missing from a file" {
   holes = holes_from(
     "hole,from,to,rock\nB,0,1,Tuff\n",
@@ -201,7 +206,7 @@ type Mistake =
   | stray_quote
 
 const bad_numbers: List<Text> = [
-  "-0.01", "-99", "<0.01", "NS", "1,5", "1 000", "0.00001", "1.2.3", "20000.01", ".",
+  "-0.01", "-99", "<0", ">10", "NS", "1,5", "1 000", "0.00001", "1.2.3", "20000.01", ".",
 ]
 
 test "a mistake in any row is refused with that row's line" (seed: u32) {
@@ -217,11 +222,14 @@ test "a mistake in any row is refused with that row's line" (seed: u32) {
 
   edit row = export.rows[at]
   match mistake {
-    :bad_top => row.from = pick(edit rng, bad_numbers + ["", "0.005"])
-    :bad_bottom => row.to = pick(edit rng, bad_numbers + ["", "0.005"])
+    :bad_top => row.from = pick(edit rng, bad_numbers + ["", "0.005", "<0.01"])
+    :bad_bottom => row.to = pick(edit rng, bad_numbers + ["", "0.005", "<0.01"])
     :no_length => row.to = row.from
     :upside_down => swap(edit row.from, edit row.to)
-    :bad_value => row.value = pick(edit rng, bad_numbers + ["100.0001"])
+    :bad_value => {
+      wrong_here: Text = if export.column == "cu" { "<100.0001" } else { "<0.01" }
+      row.value = pick(edit rng, bad_numbers + ["100.0001", wrong_here])
+    }
     :no_hole => row.hole = ""
     :extra_cell => row.extra.push("5")
     :stray_quote => row.extra.push("2\"")

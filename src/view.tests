@@ -92,6 +92,14 @@ test "missing core is told apart from a grade of zero" {
   expect row_at(screen, "11.00") == "11.00 ^^^^^^ ?????? – unlogged"
 }
 
+test "core below the detection limit is sampled, and counts at 0%" {
+  grades = "from,to,cu\n0,6,1\n6,12," + each("<0.01", "< 0.01", "<100")
+  app = app_of("from,to,rock\n0,12,Skarn", grades, "from,to,recovered\n0,12,12")
+  screen = screen_after(app, "")
+  expect screen.contains("12.00 m blends to 0.500% Cu") and screen.contains("\n12.00 m sampled\n")
+  expect screen.contains("1 stretch ") and screen_after(app, "n").contains("A 0.00 to B 6.00 ")
+}
+
 test "a coarse row blends its samples, and still shows a centimeter of loss" {
   app = app_of(
     "from,to,rock\n0,1000,Tuff",
