@@ -1,10 +1,5 @@
 # Notes
 
-## Open questions
-4. **Should a recovery above 100%, or a grade such as `<0.01` or `-99`, be accepted?** Here the
-   file is refused, with the line. Guessing could turn a percentage into full recovery, or a code
-   for "no sample" into a grade.
-
 ## Rules that must always hold
 1. A blend weights each grade by the length of core that was sampled.
 2. Missing core is never treated as zero or as ore. It has no weight in a blend, it doesn't count
@@ -14,8 +9,9 @@
 4. No core is in two stretches, and no other choice of stretches would hold more ore.
 5. Splitting intervals preserves their total length to the centimeter, both drilled and recovered.
 6. The scale changes only the picture, and never a stretch or the blend between the cursors.
-7. A table is read exactly as it's written, or refused with its line. The only value that isn't
-   taken as written is a grade below a detection limit, such as `<0.01`, which is sampled core at 0%.
+7. A table is read exactly as it's written, or refused with its line. Only two values aren't taken
+   as written. A grade below a detection limit, such as `<0.01`, is sampled core at 0%. A recovered
+   length that's over its run's, up to 110% of it, is exactly the run's length.
 8. Cutting an assay into shorter ones of the same grade never changes the waste run between the same
    two ends of a stretch.
 
@@ -38,6 +34,9 @@
 - Cells may be separated by commas, semicolons, tabs or bars, and the header decides which. Each row
   needs as many cells as the header. A decimal mark is always a point.
 - A number may have a sign or an exponent, so `1e2` is 100 and `-0` is 0.
+- A recovered length is at most 20,000 m, like a depth, whatever its run's length.
+- A quote that seems to swallow a row is reported before any other mistake in the rows. There, any
+  number counts, even `-1` or `3.048`. A quote that's never closed is still refused as that.
 - A file that isn't UTF-8 is refused with the first line that isn't. If a column that's read is
   missing or is there twice, the message names the column and not a line.
 - A rock type is named in the top row and wherever it changes. A long name is cut off with …, so two

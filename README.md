@@ -49,9 +49,12 @@ Depths are meters, to the centimeter, down to 20,000. A blank value or a gap mea
 Other columns are ignored, and rows may be in any order. Intervals that overlap, and numbers that
 don't fit, are refused with their line.
 
-The only value that isn't taken as written:
+Only two values aren't taken as written:
 - A grade such as `<0.01` or `< 0.01` is below the lab's detection limit. It's sampled core, and
   counts at 0%. The number has to be a valid grade above 0. `>10` and `-99` are refused.
+- A run often picks up a stub that the one before left behind. So a recovered length that's over the
+  run's, up to 110% of it, is read as exactly the run's length. The excess isn't credited to any
+  other run. More than 110% is refused.
 
 For several holes, give all three files a hole column. It's the first of these that a file has, in
 any letter case: `hole`, `hole_id`, `holeid`, `bhid`, `dhid`. Each file may use a different one.
@@ -94,6 +97,8 @@ may have more or less weight than it was given, and a gap may be longer, as said
 
 - **Tables.** Sorting a table keeps every row. No hole is left out or listed twice, and each
   reaches over all the rows of its three tables.
+- **Recovery.** A recovered length is refused just when it's over 110% of its run. Otherwise it's
+  kept, or cut to the run's length if it's longer.
 - **Splitting.** A hole's pieces keep its drilled length and its recovered length, to the
   centimeter. Each piece has its own assay's grade, and its share of its run's core.
 - **Lengths.** Between any two depths in a hole, the sampled, lost, unassayed and unlogged lengths

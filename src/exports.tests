@@ -34,6 +34,12 @@ fn grade_spelling(edit rng: Rng, grade: Int) -> Text {
   "<" + " ".repeat(rng.below(3)) + spelling(edit rng, limit, 4)
 }
 
+// A run that lost nothing may be written with a stub of up to a tenth of its length.
+fn core_spelling(edit rng: Rng, core: Int, drilled: Int) -> Text {
+  stub = if core == drilled { rng.below(drilled / 10 + 1) } else { 0 }
+  spelling(edit rng, core + stub, 2)
+}
+
 fn cells_of(edit rng: Rng, hole: Str, top: Depth, bottom: Depth, value: Text?) -> Cells {
   Cells {
     hole,
@@ -57,7 +63,7 @@ pub fn exports_of(edit rng: Rng, holes: [NamedTables]) -> List<Export> {
     }
 
     for (top, bottom, core) in hole.tables.runs {
-      value = core.map(units => spelling(edit rng, units, 2))
+      value = core.map(units => core_spelling(edit rng, units, bottom - top))
       recovery.push(cells_of(edit rng, hole.name, top, bottom, value))
     }
   }

@@ -1,7 +1,6 @@
 // Reads the three CSV files, each of which may cover several holes.
 import csv
 import ./holes { Hole }
-import ./pieces
 import ./spans { Span }
 import ./tables { Interval, Table }
 import ./units { Depth, Grade, Length, meters }
@@ -19,6 +18,8 @@ data Columns { count: Size, hole: Size?, from: Size, to: Size, value: Size }
 
 // A file's hole column is the first of these that it has, wherever that is in its header.
 const hole_headings: [Str; 5] = ["hole", "hole_id", "holeid", "bhid", "dhid"]
+
+const max_recovery_percent = 110
 
 pub fn text_of(contents: [u8]) -> Str {
   if contents.utf8() is some(text) { return text }
@@ -44,16 +45,26 @@ fn read_grade(cell: Str) -> Grade {
 }
 
 pub fn read_recovery(text: Str) -> Sheet<Length> {
-  read_sheet(text, "recovered", (cell, span) => {
-    core = read_meters("recovered", cell)
-    if not pieces.is_possible(Interval { span, value: core }) {
-      fail Problem {
-        message: "{meters(core)} m was recovered from a run of only {meters(span.length())} m",
-      }
-    }
+  read_sheet(text, "recovered", (cell, span) => core_of(read_meters("recovered", cell), span))
+}
 
-    core
-  })
+// A run often picks up a stub that the one before left behind. That's not credited to either.
+fn core_of(recovered: Length, run: Span) -> Length {
+  claim fails == (10 * recovered > 11 * run.length())
+  claim if succeeds {
+    result <= run.length() and (result == recovered or result == run.length())
+  }
+
+  claim if recovered <= run.length() { succeeds and result == recovered }
+
+  if 100 * recovered > max_recovery_percent * run.length() {
+    fail Problem {
+      message: "{meters(recovered)} m was recovered from a run of only {meters(run.length())} m, "
+        + "which is over {max_recovery_percent}%",
+    }
+  }
+
+  min(recovered, run.length())
 }
 
 // Returns every hole that any file names, in the order that they first appear.

@@ -154,9 +154,9 @@ test "a file with the wrong header, or none, is refused" {
   }
 }
 
-test "a run can't give more core than its length" {
-  expect read_recovery("from,to,recovered\n0,3,3.01") fails Problem {
-    message: "line 2: 3.01 m was recovered from a run of only 3.00 m",
+test "a run can't give more than 110% of its length" {
+  expect read_recovery("from,to,recovered\n0,3,2.7\n3,6,3.31") fails Problem {
+    message: "line 3: 3.31 m was recovered from a run of only 3.00 m, which is over 110%",
   }
 }
 
@@ -265,8 +265,10 @@ fn plain_reading(body: Str) -> PlainReading {
     numbers = cells.map(cell => plain_number(cell, 2, 2_000_000))
     [some(top), some(bottom), core] = numbers else return :bad_line(at + 2)
     is_unreadable = core is none and cells[2] != ""
-    if is_unreadable or bottom <= top or (core else 0) > bottom - top { return :bad_line(at + 2) }
-    rows.push((top, bottom, core))
+    drilled = bottom - top
+    is_too_long = (core else 0) > drilled + drilled / 10
+    if is_unreadable or drilled <= 0 or is_too_long { return :bad_line(at + 2) }
+    rows.push((top, bottom, core.map(length => min(length, drilled))))
   }
 
   rows.sort_by(row => row.0)

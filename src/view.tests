@@ -100,6 +100,12 @@ test "core below the detection limit is sampled, and counts at 0%" {
   expect screen.contains("1 stretch ") and screen_after(app, "n").contains("A 0.00 to B 6.00 ")
 }
 
+test "a stub that a run picks up is credited to no run" {
+  recovery = "from,to,recovered\n0,3,2.7\n3,6,3.3"
+  app = app_of("from,to,rock\n0,6,Skarn", "from,to,cu\n0,6,2", recovery)
+  expect screen_after(app, "").contains("\n5.70 m sampled, 0.30 m lost\n")
+}
+
 test "a coarse row blends its samples, and still shows a centimeter of loss" {
   app = app_of(
     "from,to,rock\n0,1000,Tuff",
