@@ -186,7 +186,6 @@ pub proof fn ore_is_never_far(stretch: Stretch, hole: Hole, criteria: Criteria, 
     gap_is_within_limit(stretch, hole, criteria, gap)
   } else {
     run_opens(hole, criteria.grade, stretch.first)
-    prove is_run(hole.pieces, criteria.grade, stretch.first, stretch.first)
   }
 }
 

@@ -23,7 +23,6 @@ proof fn gap_is_within_limit(stretch: Stretch, hole: Hole, criteria: Criteria, g
   claim waste_between(hole, criteria.grade, gap.top, gap.bottom) <= stretch.longest_waste
 
   (first, last) = (piece_at(hole, gap.top), piece_at(hole, gap.bottom - 1))
-  prove stretch.first <= first <= last < stretch.end
   prove every at in first + 1..last { not has_ore(hole.pieces[at], criteria.grade) } by {
     piece_is_ore_or_barren(hole, criteria.grade, at)
   }
@@ -49,8 +48,6 @@ proof fn widen_to_ore(stretch: Stretch, hole: Hole, criteria: Criteria, first: I
   } else if not has_ore(hole.pieces[last], criteria.grade) {
     widen_to_ore(stretch, hole, criteria, first, last + 1)
     waste_grows_with_its_depths(hole, criteria.grade, inner, span_of(hole, first, last + 1))
-  } else {
-    prove is_run(hole.pieces, criteria.grade, first, last)
   }
 }
 
@@ -81,11 +78,9 @@ proof fn spread_loss_is_touched(hole: Hole, top: Int, bottom: Int) {
     span = rows[own].span
     middle = min(span.bottom, bottom)
     centimeters.loss_is_in_proportion(hole.assays, hole.runs, own, span.top, span.bottom)
-    blends.blends_add_up(hole.assays, hole.runs, span.top, top, middle)
     blends.blends_add_up(hole.assays, hole.runs, span.top, middle, span.bottom)
     prove length_of(:lost, hole.assays, hole.runs, top, middle) <= whole_loss(rows[own])
     if middle < bottom {
-      blends.blends_add_up(hole.assays, hole.runs, top, middle, bottom)
       spread_loss_is_touched(hole, middle, bottom)
       sum_differs_at(
         rows,
@@ -101,11 +96,6 @@ proof fn spread_loss_is_touched(hole: Hole, top: Int, bottom: Int) {
     prove length_of(:lost, hole.assays, hole.runs, top, top + 1) == 0
     blends.blends_add_up(hole.assays, hole.runs, top, top + 1, bottom)
     spread_loss_is_touched(hole, top + 1, bottom)
-    sum_le(
-      rows,
-      run => loss_if_touched(run, top + 1, bottom),
-      run => loss_if_touched(run, top, bottom),
-    )
   }
 }
 

@@ -13,7 +13,6 @@ proof fn piece_is_ore_or_barren(hole: Hole, chosen: Grade, at: Int) {
     == if has_ore(piece, chosen) { 0 } else { piece.core else bottom - top }
 
   blends.piece_is_its_centimeters(piece, hole.assays, hole.runs)
-  prove every depth in top..bottom { value_at(hole.assays, depth) == piece.grade }
   barren_at_one_grade(hole, chosen, piece.grade, top, bottom)
 }
 
@@ -43,48 +42,23 @@ proof fn barren_adds_up(hole: Hole, chosen: Grade, top: Int, middle: Int, bottom
     == barren_length(hole.assays, hole.runs, chosen, top, bottom)
 }
 
-// Any part of a piece touches that piece's drill run, and no other.
-proof fn piece_touches_its_run(hole: Hole, at: Int, top: Int, bottom: Int) {
+// Reaching from above through a piece touches one more drill run just if the piece begins it.
+proof fn piece_adds_its_run(hole: Hole, at: Int, top: Int) {
   require 0 <= at < hole.pieces.size
 
   spec piece = hole.pieces[at]
 
-  require piece.span.top <= top < bottom <= piece.span.bottom
+  require top < piece.span.top
 
-  claim loss_touched(hole.runs, top, bottom) == piece.run_loss
-
-  rows = hole.runs.intervals
-  if rows.find_where(run => run.span.overlap(piece.span) > 0) is some(own) {
-    sum_differs_at(rows, own, run => loss_if_touched(run, top, bottom), _ => 0)
-  } else {
-    sum_same(rows, run => loss_if_touched(run, top, bottom), _ => 0)
-  }
-}
-
-// Reaching from above into a piece touches one more drill run just if the piece begins it.
-proof fn piece_adds_its_run(hole: Hole, at: Int, top: Int, bottom: Int) {
-  require 0 <= at < hole.pieces.size
-
-  spec piece = hole.pieces[at]
-
-  require top < piece.span.top < bottom <= piece.span.bottom
-
-  claim loss_touched(hole.runs, top, bottom)
+  claim loss_touched(hole.runs, top, piece.span.bottom)
     == loss_touched(hole.runs, top, piece.span.top)
       + if piece.begins_run { piece.run_loss } else { 0 }
 
   rows = hole.runs.intervals
-  if rows.find_where(run => run.span.overlap(piece.span) > 0) is some(own) {
-    sum_differs_at(
-      rows,
-      own,
-      run => loss_if_touched(run, top, bottom),
-      run => loss_if_touched(run, top, piece.span.top),
-    )
-  } else {
+  if rows.find_where(run => run.span.overlap(piece.span) > 0) is none {
     sum_same(
       rows,
-      run => loss_if_touched(run, top, bottom),
+      run => loss_if_touched(run, top, piece.span.bottom),
       run => loss_if_touched(run, top, piece.span.top),
     )
   }
@@ -95,7 +69,6 @@ proof fn run_opens(hole: Hole, chosen: Grade, at: Int) {
   claim run_length(hole, chosen, at, at) == hole.pieces[at].run_loss
 
   piece_is_ore_or_barren(hole, chosen, at)
-  piece_touches_its_run(hole, at, hole.pieces[at].span.top, hole.pieces[at].span.bottom)
 }
 
 proof fn run_grows(hole: Hole, chosen: Grade, upper: Int, at: Int) {
@@ -103,10 +76,8 @@ proof fn run_grows(hole: Hole, chosen: Grade, upper: Int, at: Int) {
   claim run_length(hole, chosen, upper, at)
     == run_length(hole, chosen, upper, at - 1) + added_waste(hole.pieces[at], chosen)
 
-  (top, span) = (hole.pieces[upper].span.top, hole.pieces[at].span)
   piece_is_ore_or_barren(hole, chosen, at)
-  barren_adds_up(hole, chosen, top, span.top, span.bottom)
-  piece_adds_its_run(hole, at, top, span.bottom)
+  piece_adds_its_run(hole, at, hole.pieces[upper].span.top)
 }
 
 proof fn waste_grows_with_its_depths(hole: Hole, chosen: Grade, inner: Span, outer: Span) {
@@ -114,8 +85,6 @@ proof fn waste_grows_with_its_depths(hole: Hole, chosen: Grade, inner: Span, out
   claim waste_between(hole, chosen, inner.top, inner.bottom)
     <= waste_between(hole, chosen, outer.top, outer.bottom)
 
-  barren_adds_up(hole, chosen, outer.top, inner.top, inner.bottom)
-  barren_adds_up(hole, chosen, outer.top, inner.bottom, outer.bottom)
   sum_le(
     hole.runs.intervals,
     run => loss_if_touched(run, inner.top, inner.bottom),
