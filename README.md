@@ -97,8 +97,8 @@ may have more or less weight than it was given, and a gap may be longer, as said
 
 - **Tables.** Sorting a table keeps every row. No hole is left out or listed twice, and each
   reaches over all the rows of its three tables.
-- **Recovery.** A recovered length is refused just when it's over 110% of its run. Otherwise it's
-  kept, or cut to the run's length if it's longer.
+- **Recovery.** Once it's read as meters, a recovered length is refused just when it's over 110% of
+  its run. Otherwise it's kept, or cut to the run's length if it's longer.
 - **Splitting.** A hole's pieces keep its drilled length and its recovered length, to the
   centimeter. Each piece has its own assay's grade, and its share of its run's core.
 - **Lengths.** Between any two depths in a hole, the sampled, lost, unassayed and unlogged lengths
@@ -132,7 +132,8 @@ tables that don't line up and have gaps:
 - That the search finds the best set, or any at all. It's compared with trying every stretch in
   holes of up to about 150 pieces, and every set in holes of up to 13.
 - That a file's text is read exactly, that each row goes to its own hole, that a good file is
-  accepted, and that a mistake is refused with its line.
+  accepted, and that a mistake is refused with its line. That includes the choice of the hole
+  column, detection limits, and quotes that swallow a row.
 - What each key does, how a typed number is read, and all that's drawn. src/sessions.tests follows
   three tables from their text to the screen, and checks every row and the summary at each scale and
   after random keys.
