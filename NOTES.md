@@ -1,5 +1,9 @@
 # Notes
 
+## Open questions
+- May a save replace a list that somebody has added a column to since this run loaded or saved it?
+  The name is the same, but the ticket doesn't want notes destroyed. For now the save is refused.
+
 ## Rules that must always hold
 1. A blend weights each grade by the length of core that was sampled.
 2. Missing core is never treated as zero or as ore. It has no weight in a blend, it doesn't count
@@ -14,6 +18,14 @@
    length that's over its run's, up to 110% of it, is exactly the run's length.
 8. Cutting an assay into shorter ones of the same grade never changes the waste run between the same
    two ends of a stretch.
+9. The composite holds exactly the centimeters that were added and not since removed, each counted
+   once. Its figures don't depend on the order or the portions in which they were picked, and never
+   come from rounded figures.
+10. Picks outlast any change of hole, scale or criteria, and never affect a stretch.
+11. Saving a list and loading it with the same tables gives the same composite.
+12. A save replaces a file only if this run loaded or saved it as a list, under that same name. It
+    writes the whole file or changes nothing, and the picks stay either way.
+13. `q` never quits without a warning while the composite differs from the one last loaded or saved.
 
 ## Other rules
 - Grades are shown to 3 decimals, rounded down. The chosen grade has at most 3.
@@ -46,5 +58,19 @@
 - Escape in a prompt puts back the value, and the cursor that was active.
 - A hole that's missing from a file opens with nothing measured in that strip.
 - Opening another hole keeps the criteria, and resets the cursors and the scale.
+- The composite's line takes a row from the strips, which can change the scale that fits the hole.
+- Each pick's mass is rounded down by itself, so the rows may add up to less than the composite.
+- The page of picks gives its lost, unassayed and unlogged lengths even if they're 0. Rock types of
+  the same length go by the first pick that has them, and depths with no rock type come last.
+- A long name wraps on the page. `x` and Enter do nothing while the chosen pick is off the screen.
+- `s`, `q` and `?` work on the page too. It opens, and a list can be saved, with no picks.
+- Enter on a pick keeps the scale if its hole is already open.
+- A typed file name may be any path. Spaces around it are dropped, and `~` means nothing special.
+  Names are compared as they're spelled, so `./picks.csv` isn't `picks.csv`.
+- A saved list is UTF-8, with commas and LF. A hole's name is written exactly, even if a spreadsheet
+  would take it for a number or a formula.
+- In a list, a second hole heading or a column with no heading is another column, and is refused.
+  Of two rows that overlap, the later line is named first. A cell that's exactly a hole's name is
+  never taken to swallow a row.
 - The exit code is 1 for a file that's refused or no terminal, 2 for a wrong option, and 130 after
   Ctrl-C.
