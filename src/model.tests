@@ -282,3 +282,31 @@ pub fn plain_number(text: Str, places: Int, most: Int) -> Int? {
 
   if units > most or units > 0 and number.starts_with("-") { none } else { units }
 }
+
+// The composite, as the hole and the depth of each of its centimeters.
+pub data Picked { centimeters: Set<(Int, Int)> = Set() }
+
+pub fn Picked.set(edit self, hole: Int, top: Int, bottom: Int, is_picked: Bool) {
+  for depth in top..bottom {
+    if is_picked {
+      _ = @centimeters.add((hole, depth))
+    } else {
+      _ = @centimeters.swap_remove((hole, depth))
+    }
+  }
+}
+
+pub fn Picked.has_any(self, hole: Int, top: Int, bottom: Int) -> Bool {
+  @centimeters.any(each => each.0 == hole and top <= each.1 < bottom)
+}
+
+// Returns the hole, the top and the bottom of each unbroken range, in order.
+pub fn Picked.ranges(self) -> List<(Int, Int, Int)> {
+  var ranges = List<(Int, Int, Int)>()
+  for (hole, depth) in @centimeters.keys().sorted() {
+    if not @centimeters.has((hole, depth - 1)) { ranges.push((hole, depth, depth)) }
+    ranges[ranges.size - 1].2 += 1
+  }
+
+  ranges
+}
