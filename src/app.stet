@@ -1,10 +1,12 @@
 // What the user is looking at, and what they can do to it. This module draws nothing.
+import ./composite { Composite }
 import ./cursors { Cursors, Direction }
 import ./fields { Field }
 import ./holes { Hole }
+import ./picks { Pick, Picks }
 import ./search { find_stretches }
 import ./stretches { Criteria, Stretch, are_apart }
-import ./units { Grade }
+import ./units { Grade, KgPerMeter }
 import ./viewport { Viewport }
 
 // The state is copied at every key, so whatever grows with the data is frozen.
@@ -17,6 +19,7 @@ pub type App {
   pub readonly viewport: Viewport,
   pub readonly cursors: Cursors,
   pub readonly full_bar: Grade,  // the grade that fills the copper strip
+  pub readonly composite: Composite,
 }
   claim @hole_index < @holes.value.size
 
@@ -30,12 +33,17 @@ pub type App {
   claim @viewport.hole == @holes.value[@hole_index].span
   claim @holes.value[@hole_index].span.contains(@cursors.span())
 
-pub fn App.new(take holes: List<Hole>, criteria: Criteria) -> App {
+pub fn App.new(
+  take holes: List<Hole>,
+  criteria: Criteria,
+  kg_per_m: KgPerMeter = units.half_hq_core,
+) -> App {
   require holes.size > 0
   claim result.holes.value == holes and result.hole_index == 0 and result.criteria == criteria
 
   rock_numbers = Frozen.of(number_rocks(holes))
-  App.open(Frozen.of(holes), 0, rock_numbers, criteria)
+  frozen = Frozen.of(holes)
+  App.open(frozen, 0, rock_numbers, criteria, Composite.new(frozen, kg_per_m, Picks.new()))
 }
 
 fn App.open(
@@ -43,6 +51,7 @@ fn App.open(
   hole_index: Size,
   rock_numbers: Frozen<Map<Text, Size>>,
   criteria: Criteria,
+  composite: Composite,
 ) -> App {
   hole = holes.value[hole_index]
   App {
@@ -54,6 +63,7 @@ fn App.open(
     viewport: Viewport.new(hole.span),
     cursors: Cursors.around(hole.span),
     full_bar: full_bar_for(hole),
+    composite,
   }
 }
 
@@ -88,7 +98,7 @@ pub fn App.change_hole(edit self, places: Int) {
 
   index = (@hole_index + places).floor_mod(@hole_count())
   if index == @hole_index { return }
-  self = App.open(@holes, index, @rock_numbers, @criteria)
+  self = App.open(@holes, index, @rock_numbers, @criteria, @composite)
 }
 
 pub fn App.stretches(self) -> [Stretch] { @found.value }
@@ -157,6 +167,12 @@ pub fn App.select_stretch(edit self, direction: Direction) {
   @cursors = Cursors.around(span)
   @viewport.center((span.top + span.bottom) / 2)
 }
+
+fn App.between_cursors(self) -> Pick { Pick { hole: @hole_index, span: @cursors.span() } }
+
+pub fn App.add_to_composite(edit self) { @composite.add(@between_cursors()) }
+
+pub fn App.remove_from_composite(edit self) { @composite.remove(@between_cursors()) }
 
 pub fn App.zoom_in(edit self) {
   claim @differs_only_in_view(old self)

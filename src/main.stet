@@ -11,18 +11,19 @@ import ./app { App }
 import ./holes { Hole }
 import ./sheets { Problem, Sheet }
 import ./stretches { Criteria }
-import ./units { ChosenMeters, ChosenPercent }
+import ./units { ChosenMeters, ChosenPercent, KgPerMeter }
 import ./view { Screen }
 
 // Lines up rock types, copper grades and lost core by depth, and outlines the stretches that are
 // worth testing. Press ? in the viewer for its keys.
 data Options {
-  rocks: cli.File,               // a CSV file with the columns from, to and rock
-  grades: cli.File,              // one with from, to and cu, in percent
-  recovery: cli.File,            // one with from, to and recovered, in meters
-  grade: ChosenPercent = 0.5,    // the lowest grade of a stretch, in percent copper
+  rocks: cli.File,  // a CSV file with the columns from, to and rock
+  grades: cli.File,  // one with from, to and cu, in percent
+  recovery: cli.File,  // one with from, to and recovered, in meters
+  grade: ChosenPercent = 0.5,  // the lowest grade of a stretch, in percent copper
   min_length: ChosenMeters = 6,  // the least sampled core in a stretch, in meters
-  max_waste: ChosenMeters = 3,   // the longest run of poor or missing core in it, in meters
+  max_waste: ChosenMeters = 3,  // the longest run of poor or missing core in it, in meters
+  kg_per_m: KgPerMeter = units.half_hq_core,  // what a meter of sampled core weighs, in kg
 }
 
 Options is cli.Cli { rocks as "ROCKS", grades as "GRADES", recovery as "RECOVERY" }
@@ -71,7 +72,7 @@ fn main() -> u8 {
     max_waste: options.max_waste.units,
   }
 
-  var state = Screen.new(App.new(holes, criteria))
+  var state = Screen.new(App.new(holes, criteria, options.kg_per_m))
   ending = run_on_screen(edit state) catch e {
     return io.report(1, "striplog: can't use the terminal: {e}")
   }

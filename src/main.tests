@@ -80,3 +80,19 @@ test "a criterion that's out of range is refused" {
   Env.arguments.push(each("--grade=101", "--grade=0.0001", "--min-length=-1", "--max-waste=0.001"))
   expect main() == 2
 }
+
+test "the mass of a meter can be given as an option" {
+  run_as_written()
+  (option, mass) = each(("8.55", "97.4"), ("0.01", "0.1"), ("100", "1140.0"))
+  Env.arguments += ["--kg-per-m", option]
+  Stdin.after(1s, "c")
+  Stdin.after(2s, "\x03")
+  expect main() == 130
+  expect Stdout.out.contains("Composite: 1 pick, 11.40 m sampled, 1.008% Cu, {mass} kg")
+}
+
+test "a mass that's out of range is refused" {
+  run_as_written()
+  Env.arguments.push("--kg-per-m=" + each("0", "-1", "100.01", "4.255", "heavy"))
+  expect main() == 2
+}

@@ -1,7 +1,6 @@
 // Follows random tables from their files' text to the screen.
 import random { Rng }
 import extra/term_ui as ui
-import extra/tui { Frame }
 import ./app { App }
 import ./exports { NamedTables, decimal, exports_of, random_holes }
 import ./model { Model, pick, random_criteria }
@@ -11,8 +10,7 @@ import ./sheets
 import ./stretches { Criteria }
 import ./units
 import ./view { Screen }
-
-type Viewer { screen: Screen, session: ui.Session }
+import ./viewer { Viewer }
 
 // Returns the viewer, and the holes in the order that the rocks' file first names them.
 fn open_random_holes(edit rng: Rng, criteria: Criteria) -> (Viewer, List<NamedTables>) {
@@ -34,11 +32,6 @@ fn open_random_holes(edit rng: Rng, criteria: Criteria) -> (Viewer, List<NamedTa
 
 fn random_size(edit rng: Rng) -> (Int, Int) {
   (80 + rng.below(2) * rng.below(100), 16 + rng.below(20))
-}
-
-fn Viewer.press(edit self, keys: Str) -> Frame {
-  @session.send_keys(keys, uses_alt: false)
-  @session.render((edit provider) => with ui.View = edit provider { @screen.show() })
 }
 
 // The stretches come from a fresh search, which the model has to agree with.

@@ -1,11 +1,13 @@
-// The lines below the strips, which give the blend between the cursors.
+// The lines below the strips, which give the blend between the cursors and that of the composite.
 import extra/term_ui as ui
 import extra/tui { Run, Style }
 import ./app { App }
 import ./spans { Span }
 import ./units { meters, percent }
 
-pub const rows = 4
+pub fn rows(app: App) -> Size {
+  if app.composite.is_empty() { 4 } else { 5 }
+}
 
 pub fn show(app: App) {
   span = app.cursors.span()
@@ -31,6 +33,9 @@ pub fn show(app: App) {
     ("unlogged", blend.unlogged),
   ]))
   ui.label(rock_list(app, span))
+  if not app.composite.is_empty() {
+    ui.label(app.composite.headline(), style: Style { color: :cyan })
+  }
 }
 
 fn stretch_note(app: App) -> Text {

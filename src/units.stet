@@ -36,3 +36,15 @@ pub fn meters(centimeters: Int) -> Text { Meters.units(centimeters).text() }
 
 // Rounds down, so that rock just under a grade never seems to reach it.
 pub fn percent(grade: Grade) -> Text { ShownPercent.units(grade / shown_grade_step).text() }
+
+// What a meter of sampled core weighs.
+pub type KgPerMeter = Decimal(2) where 0 < it <= 100
+
+pub const half_hq_core: KgPerMeter = 4.2
+
+pub type Kilograms = Decimal(1)
+
+// Rounds down, so that a trial never counts on core that isn't there.
+pub fn mass_of(centimeters: Int, kg_per_m: KgPerMeter) -> Kilograms {
+  Kilograms.units((centimeters * kg_per_m.units).floor_div(1000))
+}

@@ -39,3 +39,8 @@ test "every short text is read as just the number that it spells, or refused" {
 
   expect numbers > 1000
 }
+
+test "a mass is rounded down to 0.1 kg" {
+  expect mass_of(1967, 4.2).text() == "82.6" and mass_of(2, 4.99).text() == "0.0"
+  expect mass_of(2, 5).text() == "0.1" and mass_of(max_depth, 100).text() == "2000000.0"
+}

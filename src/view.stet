@@ -12,9 +12,9 @@ import ./units { meters, percent }
 const min_columns = 80
 const min_rows = 16
 
-// The rows that the strips' bands can't use: the title, the criteria, the headings, the summary and
-// the bottom line.
-const other_rows = 4 + summary.rows
+// The rows that aren't bands or the summary: the title, the criteria, the headings and the bottom
+// line.
+const other_rows = 4
 
 const key_hints = "↑↓ move  Tab A/B  +- zoom  n stretch  g l w criteria  [ ] hole  ? help  q quit"
 
@@ -34,7 +34,7 @@ pub fn Screen.show(edit self) {
       )
     }
 
-    @app.follow_cursor(rows - other_rows)
+    @app.follow_cursor(rows - other_rows - summary.rows(@app))
     title_line(@app)
     criteria_line(@app)
     ui.canvas((edit frame) => strips.draw(edit frame, @app))
@@ -93,6 +93,8 @@ fn handle_keys(edit app: App) {
   if ui.is_pressed(:char('p')) { app.select_stretch(:up) }
   if ui.is_pressed(:char(']')) { app.change_hole(1) }
   if ui.is_pressed(:char('[')) { app.change_hole(-1) }
+  if ui.is_pressed(:char('c')) { app.add_to_composite() }
+  if ui.is_pressed(:char('x')) { app.remove_from_composite() }
 
   if ui.is_pressed(:char('+')) or ui.is_pressed(:char('=')) { app.zoom_in() }
   if ui.is_pressed(:char('-')) { app.zoom_out() }

@@ -1,22 +1,12 @@
 // A Session runs the view with no terminal.
 import random
-import ./sheets
-import ./stretches { Criteria }
-
-const sample_rocks: Str = embed "../sample/rocks.csv"
-const sample_grades: Str = embed "../sample/grades.csv"
-const sample_recovery: Str = embed "../sample/recovery.csv"
+import ./viewer { default_criteria, holes_from, sample_holes }
 
 fn app_of(rocks: Str, grades: Str, recovery: Str) -> App {
-  holes = sheets.holes_of(
-    sheets.read_rocks(rocks),
-    sheets.read_grades(grades),
-    sheets.read_recovery(recovery),
-  )
-  App.new(holes, Criteria { grade: 5000, min_length: 600, max_waste: 300 })
+  App.new(holes_from(rocks, grades, recovery), default_criteria)
 }
 
-fn sample_app() -> App { app_of(sample_rocks, sample_grades, sample_recovery) }
+fn sample_app() -> App { App.new(sample_holes(), default_criteria) }
 
 // Twelve meters that have each kind of missing core.
 fn small_app() -> App {
@@ -350,7 +340,7 @@ test "whatever is pressed, at any size, the cursor stays in view and in the hole
     "\r",
     "\r",
   ]
-  for key in "\t +-+fznp[]abglw?01.5".chars { keys.push("{key}") }
+  for key in "\t +-+fznp[]abglwcx?01.5".chars { keys.push("{key}") }
   var rng = random.new(each(0..4)), session = ui.Session.new((80, 24))
   var state = Screen.new(if rng.below(2) == 0 { sample_app() } else { small_app() })
   for _ in 0..1500 {
