@@ -38,3 +38,11 @@ test "picks with no sample have no grade" {
   var viewer = Viewer.new(sample_holes())
   expect viewer.text_after("{between(0, 10)}c").contains("1 pick, 0.00 m sampled, no grade, 0.0 kg")
 }
+
+test "just the rows that overlap a pick are marked" {
+  var viewer = Viewer.new(sample_holes())
+  screen = viewer.text_after("{between(39, 60)}c")
+  expect screen.count("●") == 2 and screen.contains(" 20.00●") and screen.contains(" 40.00●")
+  expect not viewer.text_after("]").contains("●")
+  expect not viewer.text_after("[x").contains("●")
+}

@@ -2,11 +2,20 @@
 import extra/tui { Frame, Style }
 import ./blends { Blend }
 import ./exports { decimal }
-import ./model { Model, plain_number }
+import ./model { Model, Picked, plain_number }
 import ./stretches { Criteria, Stretch }
 
 // What the screen should be showing. The scale isn't here, since it may change nothing else.
-pub data Expected { model: Model, criteria: Criteria, stretches: List<Stretch>, a: Int, b: Int }
+pub data Expected {
+  model: Model,
+  criteria: Criteria,
+  stretches: List<Stretch>,
+  a: Int,
+  b: Int,
+  hole: Size = 0,
+  picked: Picked = Picked {},
+  composite_line: Text? = none,
+}
 
 data Line { cells: List<(Char, Style)> }
 
@@ -56,12 +65,29 @@ pub fn scale_of(frame: Frame) -> Int {
 
 fn grade_text(blend: Blend) -> Text { decimal(blend.copper / blend.sampled / 10, 3) }
 
+// Returns the line for the picks of these holes, at 4.2 kg to the meter, or none if there are none.
+pub fn composite_line(models: [Model], picked: Picked) -> Text? {
+  var blend = Blend {}
+  for (hole, depth) in picked.centimeters {
+    centimeter = models[hole].blend(depth, depth + 1)
+    blend.sampled += centimeter.sampled
+    blend.copper += centimeter.copper
+  }
+
+  count = picked.ranges().size
+  if count == 0 { return none }
+  grade = if blend.sampled > 0 { "{grade_text(blend)}% Cu" } else { "no grade" }
+  "Composite: {count.with_noun("pick")}, {decimal(blend.sampled, 2)} m sampled, {grade}, "
+    + "{decimal(blend.sampled * 42 / 100, 1)} kg"
+}
+
 fn eighths_in(bar: Str) -> Int {
   bar.char_list().sum(char => 1 + ("▏▎▍▌▋▊▉█".char_list().find(char) else -1))
 }
 
 pub fn Expected.check(self, frame: Frame) {
-  lines = lines_of(frame)
+  var lines = lines_of(frame)
+  if @composite_line is some(expected) { expect lines.remove(lines.size - 2).text() == expected }
   (scale, bottom) = (scale_of(frame), @model.bottom())
   expect lines[0].text().contains("  {decimal(@model.top, 2)}–{decimal(bottom, 2)} m  ")
   expect lines[1].text()
@@ -72,7 +98,7 @@ pub fn Expected.check(self, frame: Frame) {
 
   // Only the top row's depth is taken from the screen, and it has to be a round one.
   (columns, rows) = (columns_of(lines[2]), lines[3..lines.size - 5])
-  first = number(rows[0].text(2, columns.rock), 2)
+  first = number(rows[0].text(2, columns.rock - 1), 2)
   expect @model.top <= first <= bottom and (first == @model.top or first % scale == 0)
   var rock_above: MainRock? = none
   for at, row in rows {
@@ -99,7 +125,8 @@ pub fn Expected.check(self, frame: Frame) {
       continue
     }
 
-    expect row.text(2, columns.rock) == decimal(top, 2)
+    pick_mark = if @picked.has_any(@hole, top, end) { "●" } else { "" }
+    expect row.text(2, columns.rock) == decimal(top, 2) + pick_mark
     check_rocks(row, columns, @model.rocks(top, end), end - top, edit rock_above)
     check_loss(row.text(columns.lost, columns.lost + 6), @model.blend(top, end), end - top)
     @check_grade(row, columns, @model.blend(top, end))

@@ -1,10 +1,11 @@
 // Follows random tables from their files' text to the screen.
 import random { Rng }
 import extra/term_ui as ui
+import extra/tui { Frame }
 import ./app { App }
 import ./exports { NamedTables, decimal, exports_of, random_holes }
-import ./model { Model, pick, random_criteria }
-import ./pictures { Expected, scale_of }
+import ./model { Model, Picked, pick, random_criteria }
+import ./pictures { Expected, composite_line, scale_of }
 import ./search { find_stretches }
 import ./sheets
 import ./stretches { Criteria }
@@ -72,7 +73,13 @@ test "at every scale, each row and the blend between the cursors are what the fi
 }
 
 // What a user who has read README.md expects of the keys.
-type User { holes: List<NamedTables>, hole: Size = 0, expected: Expected, is_on_b: Bool = false }
+type User {
+  holes: List<NamedTables>,
+  hole: Size = 0,
+  expected: Expected,
+  is_on_b: Bool = false,
+  picked: Picked = Picked {},
+}
 
 type Action =
   | type_criterion
@@ -84,6 +91,8 @@ type Action =
   | switch_cursor
   | move_cursor
   | zoom
+  | add_pick
+  | remove_pick
 
 const up = "\x1b[A"
 const down = "\x1b[B"
@@ -115,6 +124,25 @@ fn User.select_stretch(edit self, is_next: Bool) {
 
   (@expected.a, @expected.b) = spans[at]
   @is_on_b = false
+}
+
+// Returns the keys, which half of the time begin by moving both cursors.
+fn User.change_picks(edit self, edit rng: Rng, is_added: Bool) -> Text {
+  var keys = ""
+  if rng.below(2) == 0 {
+    @expected.a = random_depth(edit rng, @expected.model)
+    @expected.b = random_depth(edit rng, @expected.model)
+    @is_on_b = true
+    keys = "a{decimal(@expected.a, 2)}\rb{decimal(@expected.b, 2)}\r"
+  }
+
+  @picked.set(@hole, min(@expected.a, @expected.b), max(@expected.a, @expected.b), is_added)
+  keys + if is_added { "c" } else { "x" }
+}
+
+fn User.check(self, frame: Frame) {
+  line = composite_line(@holes.map(hole => Model.new(hole.tables)), @picked)
+  Expected { ..@expected, hole: @hole, picked: @picked, composite_line: line }.check(frame)
 }
 
 // Returns the keys for an action, and updates what they should show.
@@ -181,18 +209,20 @@ fn User.act(edit self, edit rng: Rng, scale: Int) -> Text {
       key
     }
     :zoom => "{pick(edit rng, "++-zf".char_list())}"
+    :add_pick => @change_picks(edit rng, is_added: true)
+    :remove_pick => @change_picks(edit rng, is_added: false)
   }
 }
 
-test "after any keys, the screen has all that a fresh search of the open hole finds" (seed: u32) {
+test "after any keys, the screen has the picks, and all that a fresh search finds" (seed: u32) {
   var rng = random.new(seed)
   criteria = random_criteria(edit rng)
   var (viewer, holes) = open_random_holes(edit rng, criteria)
   var user = User { holes, expected: opened(holes[0], criteria) }, frame = viewer.press("")
-  for _ in 0..25 {
+  for _ in 0..30 {
     frame = viewer.press(user.act(edit rng, scale_of(frame)))
     expect frame.text()
       .starts_with(if holes[0].name == "" { "Drill core" } else { holes[user.hole].name })
-    user.expected.check(frame)
+    user.check(frame)
   }
 }

@@ -5,6 +5,7 @@ import ./blends { Blend }
 import ./cursors { Cursor }
 import ./holes { RockLength }
 import ./outlines { Outline, outline_of }
+import ./picks { Pick }
 import ./spans { Span }
 import ./units { Depth, Grade, meters, percent }
 
@@ -19,6 +20,7 @@ const ore = Style { color: :yellow }
 const poor = Style { color: :blue }
 const outlined = Style { color: :yellow, bold: true }
 const selected = Style { color: :green, bold: true }
+const picked = Style { color: :cyan }
 
 // The column where each part begins, and the widths that grow with the screen.
 data Layout {
@@ -70,6 +72,10 @@ pub fn draw(edit frame: Frame, app: App) {
     if span.length() == 0 {
       frame.put(layout.swatch, row, "end of hole", muted)
       break
+    }
+
+    if app.composite.picks.overlap(Pick { hole: app.hole_index, span }) {
+      frame.put(layout.swatch - 1, row, "●", picked)
     }
 
     rocks = app.hole().rocks_in(span)
