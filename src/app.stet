@@ -5,6 +5,7 @@ import ./fields { Field }
 import ./holes { Hole }
 import ./picks { Pick, Picks }
 import ./search { find_stretches }
+import ./spans { Span }
 import ./stretches { Criteria, Stretch, are_apart }
 import ./units { Grade, KgPerMeter }
 import ./viewport { Viewport }
@@ -163,16 +164,26 @@ pub fn App.select_stretch(edit self, direction: Direction) {
     (none, :down) => @stretches().count(stretch => stretch.span.bottom <= depth)
   }
 
-  span = @stretches()[next.floor_mod(count)].span
+  @select(@stretches()[next.floor_mod(count)].span)
+}
+
+pub fn App.show_pick(edit self, pick: Pick) {
+  @change_hole(pick.hole - @hole_index)
+  @select(pick.span)
+}
+
+fn App.select(edit self, span: Span) {
+  require @hole().span.contains(span)
+
   @cursors = Cursors.around(span)
   @viewport.center((span.top + span.bottom) / 2)
 }
 
-fn App.between_cursors(self) -> Pick { Pick { hole: @hole_index, span: @cursors.span() } }
+pub fn App.between_cursors(self) -> Pick { Pick { hole: @hole_index, span: @cursors.span() } }
 
-pub fn App.add_to_composite(edit self) { @composite.add(@between_cursors()) }
+pub fn App.add_pick(edit self, range: Pick) { @composite.add(range) }
 
-pub fn App.remove_from_composite(edit self) { @composite.remove(@between_cursors()) }
+pub fn App.remove_pick(edit self, range: Pick) { @composite.remove(range) }
 
 pub fn App.zoom_in(edit self) {
   claim @differs_only_in_view(old self)

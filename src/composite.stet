@@ -1,6 +1,6 @@
 // The core that's picked for a trial, and what it adds up to.
 import ./blends { Blend }
-import ./holes { Hole }
+import ./holes { Hole, RockLength }
 import ./picks { Pick, Picks }
 import ./units { KgPerMeter, Kilograms, meters, percent }
 
@@ -36,6 +36,20 @@ pub fn Composite.remove(edit self, range: Pick) {
 }
 
 pub fn Composite.is_empty(self) -> Bool { @picks.list.is_empty() }
+
+pub fn Composite.blend_of(self, pick: Pick) -> Blend { @holes.value[pick.hole].blend(pick.span) }
+
+// Returns the drilled length of each rock type, the longest first.
+pub fn Composite.rocks(self) -> List<RockLength> {
+  var lengths = Map<Text, Int>()
+  for pick in @picks.list {
+    for entry in @holes.value[pick.hole].rocks_in(pick.span) {
+      lengths.get_or_insert(entry.rock, 0) += entry.length
+    }
+  }
+
+  lengths.map((rock, length) => RockLength { rock, length }).sorted_by(entry => -entry.length)
+}
 
 pub fn Composite.mass_of(self, blend: Blend) -> Kilograms {
   units.mass_of(blend.sampled, @kg_per_m)

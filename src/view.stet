@@ -4,6 +4,7 @@ import extra/tui { Style }
 import ./app { App }
 import ./fields { Field }
 import ./help
+import ./page { Page }
 import ./prompt { Prompt }
 import ./strips
 import ./summary
@@ -21,7 +22,8 @@ const key_hints = "↑↓ move  Tab A/B  +- zoom  n stretch  g l w criteria  [ ]
 // What has the keys.
 type Mode = browsing | prompting(Prompt) | reading_help
 
-pub type Screen { app: App, mode: Mode = :browsing }
+// While the page of picks is open, it takes the place of the strips.
+pub type Screen { app: App, page: Page? = none, mode: Mode = :browsing }
 
 pub fn Screen.new(take app: App) -> Screen { Screen { app } }
 
@@ -35,10 +37,7 @@ pub fn Screen.show(edit self) {
     }
 
     @app.follow_cursor(rows - other_rows - summary.rows(@app))
-    title_line(@app)
-    criteria_line(@app)
-    ui.canvas((edit frame) => strips.draw(edit frame, @app))
-    summary.show(@app)
+    if edit @page is some(open) { open.show(@app.composite, rows - 1) } else { show_strips(@app) }
     match edit @mode {
       :browsing => @browse()
       :prompting(open) => if not open.show(edit @app) { @mode = :browsing }
@@ -53,12 +52,25 @@ pub fn Screen.show(edit self) {
 }
 
 fn Screen.browse(edit self) {
-  ui.label(key_hints, style: Style { dim: true })
-  handle_keys(edit @app)
+  ui.label(if @page is none { key_hints } else { page.key_hints }, style: Style { dim: true })
   if ui.is_pressed(:char('?')) { @mode = :reading_help }
+  if edit @page is some(open) {
+    if not open.handle_keys(edit @app) { @page = none }
+    return
+  }
+
+  handle_keys(edit @app)
+  if ui.is_pressed(:char('v')) { @page = Page.new(@app.composite) }
   for field in Field.all {
     if ui.is_pressed(:char(field.key)) { @mode = :prompting(Prompt.new(field, @app)) }
   }
+}
+
+fn show_strips(app: App) {
+  title_line(app)
+  criteria_line(app)
+  ui.canvas((edit frame) => strips.draw(edit frame, app))
+  summary.show(app)
 }
 
 fn title_line(app: App) {
@@ -93,8 +105,8 @@ fn handle_keys(edit app: App) {
   if ui.is_pressed(:char('p')) { app.select_stretch(:up) }
   if ui.is_pressed(:char(']')) { app.change_hole(1) }
   if ui.is_pressed(:char('[')) { app.change_hole(-1) }
-  if ui.is_pressed(:char('c')) { app.add_to_composite() }
-  if ui.is_pressed(:char('x')) { app.remove_from_composite() }
+  if ui.is_pressed(:char('c')) { app.add_pick(app.between_cursors()) }
+  if ui.is_pressed(:char('x')) { app.remove_pick(app.between_cursors()) }
 
   if ui.is_pressed(:char('+')) or ui.is_pressed(:char('=')) { app.zoom_in() }
   if ui.is_pressed(:char('-')) { app.zoom_out() }

@@ -340,7 +340,7 @@ test "whatever is pressed, at any size, the cursor stays in view and in the hole
     "\r",
     "\r",
   ]
-  for key in "\t +-+fznp[]abglwcx?01.5".chars { keys.push("{key}") }
+  for key in "\t +-+fznp[]abglwccvx?01.5".chars { keys.push("{key}") }
   var rng = random.new(each(0..4)), session = ui.Session.new((80, 24))
   var state = Screen.new(if rng.below(2) == 0 { sample_app() } else { small_app() })
   for _ in 0..1500 {

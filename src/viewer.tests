@@ -45,6 +45,13 @@ pub fn rich_and_poor_holes(rich_cell: Str) -> List<Hole> {
   )
 }
 
+// One hole with no name, which has forty rock types of 10 m each.
+pub fn banded_hole() -> List<Hole> {
+  var rocks = "from,to,rock"
+  for band in 0..40 { rocks += "\n{band * 10},{band * 10 + 10},Rock {band}" }
+  holes_from(rocks, "from,to,cu\n0,400,2", "from,to,recovered\n0,400,400")
+}
+
 // Returns the keys that put the cursors at these depths.
 pub fn between(a: Int, b: Int) -> Text { "a{a}\rb{b}\r" }
 
