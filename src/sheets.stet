@@ -13,8 +13,14 @@ pub type Sheet<T> { by_hole: Map<Text, Table<T>> }
 
 data Row<T> { line: Size, interval: Interval<T> }
 
-// How many cells a row has, and the positions of those that are read.
-data Columns { count: Size, hole: Size?, from: Size, to: Size, value: Size }
+// A file's headings, and the positions of those that say where a row is.
+pub data Header {
+  separator: csv.Separator,
+  headings: List<Text>,
+  hole: Size?,
+  from: Size,
+  to: Size,
+}
 
 // A file's hole column is the first of these that it has, wherever that is in its header.
 const hole_headings: [Str; 5] = ["hole", "hole_id", "holeid", "bhid", "dhid"]
@@ -113,60 +119,58 @@ fn read_sheet<T: Owned + Copy>(
   column: Str,
   read_value: fn(Str, Span) -> T fails Problem,
 ) -> Sheet<T> {
-  rows = read_rows(text, column, read_value) catch csv.ParseError(e) {
-    fail Problem { message: "line {e.line}: {e.kind.message()}" }
-  }
+  header = read_header(text, ["from", "to", column])
+  value_at = header.position(column) else panic("the header has every column that's needed")
+  var rows = Map<Text, List<Row<T>>>()
+  each_row(text, header, (line, hole, span, cells) => {
+    cell = cells[value_at].trim()
+    value: T? = if cell.is_empty() { none } else { read_value(cell, span) }
+    rows.get_or_insert(hole, []).push(Row { line, interval: Interval { span, value } })
+  })
 
   var by_hole = Map<Text, Table<T>>()
   for hole, hole_rows in rows { by_hole[hole] = table_of(hole_rows) }
   Sheet { by_hole }
 }
 
-fn read_rows<T: Owned + Copy>(
-  text: Str,
-  column: Str,
-  read_value: fn(Str, Span) -> T fails Problem,
-) -> Map<Text, List<Row<T>>> {
-  separator = separator_of(text, column)
-
+// Gives `handle` each row's line, hole, span and cells, and adds the line to any problem.
+pub fn each_row(text: Str, header: Header, handle: fn(Size, Str, Span, [Text]) fails Problem) {
   // A named reader would refuse a repeated heading, even in the columns that are ignored.
-  var reader = csv.reader(text, separator)
-  columns = find_columns(read_headings(edit reader), column)
-  reader.max_cells = columns.count
-  check_quotes(text, separator, columns)
+  var reader = csv.reader(text, header.separator)
+  _ = next_row(edit reader)
+  reader.max_cells = header.headings.size
+  check_quotes(text, header)
 
-  var rows = Map<Text, List<Row<T>>>()
-  while reader.next() {
+  while next_row(edit reader) {
     {
-      if reader.row.size < columns.count {
+      if reader.row.size < header.headings.size {
         fail Problem { message: "a row has fewer cells than the header" }
       }
 
       // A spreadsheet saves an empty row as its separators.
       if reader.row.all(cell => cell.is_blank()) { continue }
-      hole = read_hole(reader.row, columns)
-      span = read_span(reader.row, columns)
-      cell = reader.row[columns.value].trim()
-      value: T? = if cell.is_empty() { none } else { read_value(cell, span) }
-      rows.get_or_insert(hole, [])
-        .push(Row { line: reader.line, interval: Interval { span, value } })
+      handle(reader.line, read_hole(reader.row, header), read_span(reader.row, header), reader.row)
     } catch problem {
       fail Problem { message: "line {reader.line}: {problem.message}" }
     }
   }
+}
 
-  rows
+fn next_row(edit reader: csv.Reader) -> Bool {
+  reader.next() catch e {
+    fail Problem { message: "line {e.line}: {e.kind.message()}" }
+  }
 }
 
 // Two ditto marks are valid CSV, for one cell that holds all the rows between them. So this refuses
 // a cell that reaches a later line which looks like a row. It has a reader of its own, since such a
 // cell may be in the header, or leave its row with too many cells.
-fn check_quotes(text: Str, separator: csv.Separator, columns: Columns) {
+fn check_quotes(text: Str, header: Header) {
   // Most files have no cell that spans lines, and needn't be read twice.
   if not text.has('"') or text.split('\n').all(line => line.count("\"") % 2 == 0) { return }
 
   lines = text.lines()
-  var reader = csv.reader(text, separator)
+  var reader = csv.reader(text, header.separator)
 
   // Text that isn't CSV is refused when the rows are read.
   while reader.next() catch _ { false } {
@@ -174,7 +178,7 @@ fn check_quotes(text: Str, separator: csv.Separator, columns: Columns) {
     for cell in reader.row {
       // Lines are numbered from 1, so `lines[line]` is the one after the cell begins.
       last_line = line + cell.count("\n")
-      if lines[line..last_line].any(later => has_depths(later, separator, columns)) {
+      if lines[line..last_line].any(later => has_depths(later, header)) {
         fail Problem { message: "line {line}: a quote here seems to swallow a row" }
       }
 
@@ -184,55 +188,65 @@ fn check_quotes(text: Str, separator: csv.Separator, columns: Columns) {
 }
 
 // Any number counts, even one that would be refused as a depth.
-fn has_depths(line: Str, separator: csv.Separator, columns: Columns) -> Bool {
-  [columns.from, columns.to].all(at => line.split(separator).get(at)?.trim().to_float() is not none)
+fn has_depths(line: Str, header: Header) -> Bool {
+  [header.from, header.to].all(
+    at => line.split(header.separator).get(at)?.trim().to_float() is not none
+  )
 }
 
 // Returns the separator that finds the most of the needed columns in the header, so that neither
 // the other columns nor the rows can mislead it. One that can't parse the header comes last.
-fn separator_of(text: Str, column: Str) -> csv.Separator {
+fn separator_of(text: Str, needed: [Str]) -> csv.Separator {
   separators: List<csv.Separator> = [',', ';', '\t', '|']
   separators.max_by(separator => {
-    var reader = csv.reader(text, separator)
-    headings = read_headings(edit reader) catch _ { return -1 }
-    ["from", "to", column].count(name => headings.has(name))
+    headings = read_headings(text, separator) catch _ { return -1 }
+    needed.count(name => headings.any(heading => heading.equals_no_case_ascii(name)))
   }) else panic("there are separators to choose from")
 }
 
-fn read_headings(edit reader: csv.Reader) -> List<Text> {
-  if reader.next() { reader.row.map(cell => cell.trim().lower_ascii()) } else { [] }
+fn read_headings(text: Str, separator: csv.Separator) -> List<Text> {
+  var reader = csv.reader(text, separator)
+  if next_row(edit reader) { reader.row.map(cell => Text(cell.trim())) } else { [] }
 }
 
-fn find_columns(headings: [Text], column: Str) -> Columns {
-  hole = hole_headings.first_where(name => headings.has(name)) else "hole"
-  for name in [hole, "from", "to", column] {
-    if headings.count(heading => heading == name) > 1 {
+// `needed` begins with from and to.
+pub fn read_header(text: Str, needed: [Str]) -> Header {
+  separator = separator_of(text, needed)
+  headings = read_headings(text, separator)
+  names = headings.map(heading => heading.lower_ascii())
+  hole = hole_headings.first_where(name => names.has(name)) else "hole"
+  for name in [hole] + needed {
+    if names.count(each => each == name) > 1 {
       fail Problem { message: "the header has more than one {name} column" }
     }
   }
 
-  Columns {
-    count: headings.size,
-    hole: headings.find(hole),
-    from: headings.find("from") else fail missing("from", column),
-    to: headings.find("to") else fail missing("to", column),
-    value: headings.find(column) else fail missing(column, column),
+  var positions = List<Size>()
+  for name in needed {
+    positions.push(names.find(name) else fail missing(name, needed))
   }
+
+  Header { separator, headings, hole: names.find(hole), from: positions[0], to: positions[1] }
 }
 
-fn missing(name: Str, column: Str) -> Problem {
-  Problem { message: "the header has no {name} column (it needs from, to and {column})" }
+fn Header.position(self, name: Str) -> Size? {
+  @headings.find_where(heading => heading.equals_no_case_ascii(name))
 }
 
-fn read_hole(cells: [Text], columns: Columns) -> Str {
-  name = cells[columns.hole else return ""].trim()
+fn missing(name: Str, needed: [Str]) -> Problem {
+  listed = "{needed[..needed.size - 1].join(", ")} and {needed[needed.size - 1]}"
+  Problem { message: "the header has no {name} column (it needs {listed})" }
+}
+
+fn read_hole(cells: [Text], header: Header) -> Str {
+  name = cells[header.hole else return ""].trim()
   if name.is_blank() { fail Problem { message: "the hole has no name" } }
   name
 }
 
-fn read_span(cells: [Text], columns: Columns) -> Span {
-  top = read_meters("from", cells[columns.from].trim())
-  bottom = read_meters("to", cells[columns.to].trim())
+fn read_span(cells: [Text], header: Header) -> Span {
+  top = read_meters("from", cells[header.from].trim())
+  bottom = read_meters("to", cells[header.to].trim())
   if bottom <= top {
     fail Problem { message: "to ({meters(bottom)}) isn't deeper than from ({meters(top)})" }
   }
