@@ -38,13 +38,14 @@ pub fn App.new(
   take holes: List<Hole>,
   criteria: Criteria,
   kg_per_m: KgPerMeter = units.half_hq_core,
+  take picks: Picks = Picks.new(),
 ) -> App {
   require holes.size > 0
   claim result.holes.value == holes and result.hole_index == 0 and result.criteria == criteria
 
   rock_numbers = Frozen.of(number_rocks(holes))
   frozen = Frozen.of(holes)
-  App.open(frozen, 0, rock_numbers, criteria, Composite.new(frozen, kg_per_m, Picks.new()))
+  App.open(frozen, 0, rock_numbers, criteria, Composite.new(frozen, kg_per_m, picks))
 }
 
 fn App.open(

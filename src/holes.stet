@@ -47,6 +47,9 @@ pub fn Hole.new(
   Hole { name, span, rocks, assays: proof_only(assays), runs, pieces: aligned }
 }
 
+// Tables with no hole column make one hole, which has no name.
+pub fn Hole.has_name(self) -> Bool { not @name.is_empty() }
+
 // Its time depends on the pieces in the span, and not on the whole hole.
 pub fn Hole.blend(self, span: Span) -> Blend {
   require @span.contains(span)

@@ -8,8 +8,9 @@ import system
 import terminal
 import extra/term_ui as ui
 import ./app { App }
-import ./holes { Hole }
-import ./sheets { Problem, Sheet }
+import ./lists
+import ./picks { Picks }
+import ./sheets { Problem }
 import ./stretches { Criteria }
 import ./units { ChosenMeters, ChosenPercent, KgPerMeter }
 import ./view { Screen }
@@ -24,6 +25,7 @@ data Options {
   min_length: ChosenMeters = 6,  // the least sampled core in a stretch, in meters
   max_waste: ChosenMeters = 3,  // the longest run of poor or missing core in it, in meters
   kg_per_m: KgPerMeter = units.half_hq_core,  // what a meter of sampled core weighs, in kg
+  picks: cli.File?,  // a saved list of picks to start with
 }
 
 Options is cli.Cli { rocks as "ROCKS", grades as "GRADES", recovery as "RECOVERY" }
@@ -31,18 +33,31 @@ Options is cli.Cli { rocks as "ROCKS", grades as "GRADES", recovery as "RECOVERY
 // How long the program has to finish after a signal such as SIGTERM.
 const time_to_stop = 5s
 
-fn load<T: Owned>(file: cli.File, read: fn(Str) -> Sheet<T> fails Problem) -> Sheet<T> {
+fn load<T: Owned>(file: cli.File, read: fn(Str) -> T fails Problem) -> T {
   contents = io.read(file.path()) catch e { fail Problem { message: "{e.unquoted()}" } }
   read(sheets.text_of(contents)) catch problem {
     fail Problem { message: "{file.text()}: {problem.message}" }
   }
 }
 
-fn load_holes(options: Options) -> List<Hole> {
+fn load_app(options: Options) -> App {
   rocks = load(options.rocks, sheets.read_rocks)
   grades = load(options.grades, sheets.read_grades)
   recovery = load(options.recovery, sheets.read_recovery)
-  sheets.holes_of(rocks, grades, recovery)
+  holes = sheets.holes_of(rocks, grades, recovery)
+  listed = if options.picks is some(file) {
+    load(file, text => lists.read(text, holes))
+  } else {
+    Picks.new()
+  }
+
+  criteria = Criteria {
+    grade: units.grade_of(options.grade),
+    min_length: options.min_length.units,
+    max_waste: options.max_waste.units,
+  }
+
+  App.new(holes, criteria, options.kg_per_m, listed)
 }
 
 // Takes over the terminal, runs the view until it ends, and then puts the terminal back.
@@ -62,17 +77,11 @@ fn run_on_screen(edit state: Screen) -> ui.Ending {
 
 fn main() -> u8 {
   options = cli.read<Options>("striplog") catch e { return cli.report(e) }
-  holes = load_holes(options) catch problem {
+  loaded = load_app(options) catch problem {
     return io.report(1, "striplog: {system.unquoted_line(problem.message)}")
   }
 
-  criteria = Criteria {
-    grade: units.grade_of(options.grade),
-    min_length: options.min_length.units,
-    max_waste: options.max_waste.units,
-  }
-
-  var state = Screen.new(App.new(holes, criteria, options.kg_per_m))
+  var state = Screen.new(loaded)
   ending = run_on_screen(edit state) catch e {
     return io.report(1, "striplog: can't use the terminal: {e}")
   }

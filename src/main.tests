@@ -96,3 +96,23 @@ test "a mass that's out of range is refused" {
   Env.arguments.push("--kg-per-m=" + each("0", "-1", "100.01", "4.255", "heavy"))
   expect main() == 2
 }
+
+test "a list of picks is loaded, with the figures of today's tables" {
+  run_as_written()
+  Fs.files["old.csv"] = copy "from,to,kg\n5,6,999\n4,5,\n".bytes
+  Env.arguments += ["--picks", "old.csv"]
+  Stdin.after(1s, "q")
+  expect main() == 0 and Stdout.out.contains("Composite: 1 pick, 2.00 m sampled, 1.500% Cu, 8.4 kg")
+}
+
+test "a bad list is refused like a bad table" {
+  run_as_written()
+  Fs.files["old.csv"] = copy "from,to\n5,6\n4,5.01\n".bytes
+  (name, reason) = each(
+    ("gone.csv", "no such file or folder"),
+    ("old.csv", "line 3: its depths overlap those on line 2"),
+    ("grades.csv", "a list of picks can't have a column headed \"cu\""),
+  )
+  Env.arguments += ["--picks", name]
+  expect main() == 1 and Stdout.out.is_empty() and Log.lines == ["striplog: {name}: {reason}"]
+}

@@ -93,7 +93,7 @@ pub fn Page.show(edit self, composite: Composite, rows: Size) {
 }
 
 fn Page.draw(self, edit frame: Frame, composite: Composite) {
-  hole_heading = if composite.holes.value[0].name.is_empty() { "" } else { "Hole" }
+  hole_heading = if composite.holes.value[0].has_name() { "Hole" } else { "" }
   headings =
     hole_heading.pad_end(@hole_width) + figures("From m", "To m", "Sampled m", "Cu %", "kg")
   frame.put(name_column, 0, headings, Style { underline: true })

@@ -75,7 +75,7 @@ fn show_strips(app: App) {
 
 fn title_line(app: App) {
   hole = app.hole()
-  name = if hole.name.is_empty() { "Drill core" } else { hole.name }
+  name = if hole.has_name() { hole.name } else { "Drill core" }
   place = if app.hole_count() > 1 { " ({app.hole_index + 1} of {app.hole_count()})" } else { "" }
   depths = "{meters(hole.span.top)}–{meters(hole.span.bottom)} m"
   ui.label("{name}{place}  {depths}  1 row = {meters(app.viewport.scale())} m", style: Style {

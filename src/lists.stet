@@ -1,0 +1,74 @@
+// The list of picks for the core shed, as CSV.
+import ./holes { Hole }
+import ./picks { Pick, Picks }
+import ./sheets { Header, Problem }
+import ./units { meters }
+
+const depth_headings: [Str; 2] = ["from", "to"]
+
+// These are never read, since the figures come from today's tables.
+const figure_headings: [Str; 3] = ["sampled_m", "cu_pct", "kg"]
+
+data Row { line: Size, range: Pick }
+
+pub fn read(text: Str, holes: [Hole]) -> Picks {
+  header = read_header(text)
+  if (header.hole is not none) != holes[0].has_name() {
+    fail Problem {
+      message: if holes[0].has_name() {
+        "the header has no hole column, but the tables have one"
+      } else {
+        "the header has a hole column, but the tables have none"
+      },
+    }
+  }
+
+  var positions = Map<Text, Size>(), rows = List<Row>()
+  for at, hole in holes { positions[hole.name] = at }
+  sheets.each_row(text, header, (line, name, span, _) => {
+    hole = positions.get(name) else fail Problem { message: "the tables have no hole \"{name}\"" }
+    whole = holes[hole].span
+    if not whole.contains(span) {
+      fail Problem {
+        message: "its depths are outside the hole, which goes from {meters(whole.top)} to {meters(whole.bottom)}",
+      }
+    }
+
+    rows.push(Row { line, range: Pick { hole, span } })
+  })
+
+  picks_of(rows)
+}
+
+// A file with any other column may be a table or somebody's notes, which a save would destroy.
+fn read_header(text: Str) -> Header {
+  header = sheets.read_header(text, depth_headings)
+  var others = List<Text>()
+  for at, heading in header.headings {
+    name = heading.lower_ascii()
+    if header.hole != at and not depth_headings.has(name) and not figure_headings.has(name) {
+      others.push("\"{heading}\"")
+    }
+  }
+
+  if not others.is_empty() {
+    fail Problem { message: "a list of picks can't have a column headed {others.join(" or ")}" }
+  }
+
+  header
+}
+
+fn picks_of(rows: [Row]) -> Picks {
+  sorted = rows.sorted_by(row => (row.range.hole, row.range.span.top))
+  var joined = Picks.new()
+  for at, row in sorted {
+    if joined.overlap(row.range) {
+      (earlier, later) = (min(row.line, sorted[at - 1].line), max(row.line, sorted[at - 1].line))
+      fail Problem { message: "line {later}: its depths overlap those on line {earlier}" }
+    }
+
+    joined.add(row.range)
+  }
+
+  joined
+}
