@@ -1,8 +1,10 @@
 // The list of picks for the core shed, as CSV.
+import csv
+import ./composite { Composite }
 import ./holes { Hole }
 import ./picks { Pick, Picks }
 import ./sheets { Header, Problem }
-import ./units { meters }
+import ./units { meters, percent }
 
 const depth_headings: [Str; 2] = ["from", "to"]
 
@@ -10,6 +12,28 @@ const depth_headings: [Str; 2] = ["from", "to"]
 const figure_headings: [Str; 3] = ["sampled_m", "cu_pct", "kg"]
 
 data Row { line: Size, range: Pick }
+
+// Names are written exactly, with no mark to protect them in a spreadsheet, so that they read back.
+pub fn write(composite: Composite) -> Text {
+  holes = composite.holes.value
+  var writer = csv.Writer.for_programs(',', line_ending: :lf)
+  if holes[0].has_name() { writer.write_cell("hole") }
+  for heading in depth_headings[..] + figure_headings { writer.write_cell(heading) }
+  writer.end_row()
+
+  for pick in composite.picks.list {
+    blend = composite.blend_of(pick)
+    if holes[0].has_name() { writer.write_cell(holes[pick.hole].name) }
+    writer.write_cell(meters(pick.span.top))
+    writer.write_cell(meters(pick.span.bottom))
+    writer.write_cell(meters(blend.sampled))
+    writer.write_cell(blend.grade().map(grade => percent(grade)) else "")
+    writer.write_cell(composite.mass_of(blend).text())
+    writer.end_row()
+  }
+
+  writer.take_text()
+}
 
 pub fn read(text: Str, holes: [Hole]) -> Picks {
   header = read_header(text)
@@ -25,7 +49,7 @@ pub fn read(text: Str, holes: [Hole]) -> Picks {
 
   var positions = Map<Text, Size>(), rows = List<Row>()
   for at, hole in holes { positions[hole.name] = at }
-  sheets.each_row(text, header, (line, name, span, _) => {
+  sheets.each_row(text, header, Set.of(positions.keys()), (line, name, span, _) => {
     hole = positions.get(name) else fail Problem { message: "the tables have no hole \"{name}\"" }
     whole = holes[hole].span
     if not whole.contains(span) {

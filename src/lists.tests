@@ -1,5 +1,7 @@
+import random
+import ./model
 import ./spans { Span }
-import ./viewer { banded_hole, sample_holes }
+import ./viewer { banded_hole, holes_from, rich_and_poor_holes, sample_holes }
 
 fn problem_with(text: Str, take holes: List<Hole> = sample_holes()) -> Text {
   _ = read(text, holes) catch problem { return problem.message }
@@ -56,4 +58,81 @@ test "a list needs its depths, and a hole column just when the tables have one" 
   expect problem_with("hole,from,to", banded_hole())
     == "the header has a hole column, but the tables have none"
   expect read("from,to\n0,1", banded_hole()).list == [Pick { hole: 0, span: Span.between(0, 100) }]
+}
+
+fn composite_of(take holes: List<Hole>, ranges: [(Int, Int, Int)]) -> Composite {
+  var built = Composite.new(Frozen.of(holes), units.half_hq_core, Picks.new())
+  for (hole, top, bottom) in ranges { built.add(Pick { hole, span: Span { top, bottom } }) }
+  built
+}
+
+test "a list has the page's numbers, and a blank for no grade" {
+  expect write(composite_of(sample_holes(), [(1, 4000, 6400), (0, 2600, 4800), (0, 0, 1000)]))
+    == """
+      hole,from,to,sampled_m,cu_pct,kg
+      DH-01,0.00,10.00,0.00,,0.0
+      DH-01,26.00,48.00,19.67,1.228,82.6
+      DH-02,40.00,64.00,22.12,0.852,92.9
+
+      """
+}
+
+test "tables without a hole column give a list without one" {
+  text = "from,to\n" + List.filled_by(200, at => "{2 * at},{2 * at + 1}").join("\n")
+  loaded = Composite.new(Frozen.of(banded_hole()), units.half_hq_core, read(text, banded_hole()))
+  expect loaded.headline() == "Composite: 200 picks, 200.00 m sampled, 2.000% Cu, 840.0 kg"
+  expect write(loaded).starts_with("from,to,sampled_m,cu_pct,kg\n0.00,1.00,1.00,2.000,4.2\n")
+  expect read(write(loaded), banded_hole()) == loaded.picks.value
+}
+
+test "a name with a comma and quotes reads back" {
+  saved = composite_of(rich_and_poor_holes(`"P, ""north"""`), [(0, 0, 1000), (1, 0, 1000)])
+  expect saved.holes.value[0].name == `P, "north"` and saved.picks.list.size == 2
+  expect read(write(saved), saved.holes.value) == saved.picks.value
+}
+
+// With the hole column last, a table's name can span lines without seeming to swallow a row.
+fn holes_named(names: [Text]) -> List<Hole> {
+  rows = names.map(name => "0,1,1,\"{name.replace("\"", "\"\"")}\"").join("\n")
+  holes_from("from,to,rock,hole", "from,to,cu,hole\n{rows}", "from,to,recovered,hole\n{rows}")
+}
+
+test "a name of two lines reads back" {
+  saved = composite_of(holes_named(["DH-1\nwedge"]), [(0, 0, 100)])
+  expect read(write(saved), saved.holes.value) == saved.picks.value
+}
+
+test "any list reads back as the same picks, whatever the holes are called" (seed: u32) {
+  var rng = random.new(seed), names = Set<Text>(), ranges = List<(Int, Int, Int)>()
+  parts: List<Text> = [
+    "a",
+    "é",
+    "7",
+    "=",
+    "-",
+    "'",
+    "\"",
+    ",",
+    ";",
+    "|",
+    "\t",
+    " ",
+    "\n",
+    "\r",
+    "\u{feff}",
+    "from",
+  ]
+  for _ in 0..4 {
+    name = List.filled_by(1 + rng.below(4), _ => model.pick(edit rng, parts)).join("")
+    if not name.is_blank() { _ = names.add(name.trim()) }
+  }
+
+  holes = holes_named(names.keys() + ["plain"])
+  for _ in 0..rng.below(12) {
+    top = rng.below(100)
+    ranges.push((rng.below(holes.size), top, min(top + rng.below(30), 100)))
+  }
+
+  saved = composite_of(holes, ranges)
+  expect read(write(saved), saved.holes.value) == saved.picks.value
 }

@@ -122,7 +122,7 @@ fn read_sheet<T: Owned + Copy>(
   header = read_header(text, ["from", "to", column])
   value_at = header.position(column) else panic("the header has every column that's needed")
   var rows = Map<Text, List<Row<T>>>()
-  each_row(text, header, (line, hole, span, cells) => {
+  each_row(text, header, Set(), (line, hole, span, cells) => {
     cell = cells[value_at].trim()
     value: T? = if cell.is_empty() { none } else { read_value(cell, span) }
     rows.get_or_insert(hole, []).push(Row { line, interval: Interval { span, value } })
@@ -134,12 +134,18 @@ fn read_sheet<T: Owned + Copy>(
 }
 
 // Gives `handle` each row's line, hole, span and cells, and adds the line to any problem.
-pub fn each_row(text: Str, header: Header, handle: fn(Size, Str, Span, [Text]) fails Problem) {
+// `known_holes` has the names that other files have already given.
+pub fn each_row(
+  text: Str,
+  header: Header,
+  known_holes: Set<Text>,
+  handle: fn(Size, Str, Span, [Text]) fails Problem,
+) {
   // A named reader would refuse a repeated heading, even in the columns that are ignored.
   var reader = csv.reader(text, header.separator)
   _ = next_row(edit reader)
   reader.max_cells = header.headings.size
-  check_quotes(text, header)
+  check_quotes(text, header, known_holes)
 
   while next_row(edit reader) {
     {
@@ -165,7 +171,7 @@ fn next_row(edit reader: csv.Reader) -> Bool {
 // Two ditto marks are valid CSV, for one cell that holds all the rows between them. So this refuses
 // a cell that reaches a later line which looks like a row. It has a reader of its own, since such a
 // cell may be in the header, or leave its row with too many cells.
-fn check_quotes(text: Str, header: Header) {
+fn check_quotes(text: Str, header: Header, known_holes: Set<Text>) {
   // Most files have no cell that spans lines, and needn't be read twice.
   if not text.has('"') or text.split('\n').all(line => line.count("\"") % 2 == 0) { return }
 
@@ -178,7 +184,10 @@ fn check_quotes(text: Str, header: Header) {
     for cell in reader.row {
       // Lines are numbered from 1, so `lines[line]` is the one after the cell begins.
       last_line = line + cell.count("\n")
-      if lines[line..last_line].any(later => has_depths(later, header)) {
+      reaches_a_row = lines[line..last_line].any(later => has_depths(later, header))
+
+      // A hole's name may span lines, and in a saved list its last one goes on with the depths.
+      if reaches_a_row and not known_holes.has(cell.trim()) {
         fail Problem { message: "line {line}: a quote here seems to swallow a row" }
       }
 
