@@ -1,6 +1,7 @@
 // striplog ROCKS GRADES RECOVERY
 //
-// Loads the three tables, and shows them as strips on the terminal until the user quits.
+// Loads the three tables and any list of picks, and shows them as strips on the terminal until the
+// user quits.
 import cli
 import io
 import screen_io { ScreenIo }
@@ -81,7 +82,7 @@ fn main() -> u8 {
     return io.report(1, "striplog: {system.unquoted_line(problem.message)}")
   }
 
-  var state = Screen.new(loaded)
+  var state = Screen.new(loaded, options.picks?.text())
   ending = run_on_screen(edit state) catch e {
     return io.report(1, "striplog: can't use the terminal: {e}")
   }

@@ -5,7 +5,7 @@ import ./app { App }
 import ./composite { Composite }
 import ./units { meters, percent }
 
-pub const key_hints = "↑↓ choose or scroll  Enter show  x remove  Esc close  ? help  q quit"
+pub const key_hints = "↑↓ choose or scroll  Enter show  x remove  s save  Esc close  ? help  q quit"
 
 // The composite's line, its missing core and the headings.
 const heading_rows = 3

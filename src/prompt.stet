@@ -1,4 +1,4 @@
-// The bottom line while a field is being changed.
+// The bottom line while a field is being changed, or a file is being named.
 import extra/term_ui as ui
 import extra/tui { Style }
 import ./app { App }
@@ -57,4 +57,19 @@ fn Prompt.show_hint(self, app: App) {
   ui.label("enter {@field.format(lowest)} to {@field.format(highest)}", style: Style {
     color: :red,
   })
+}
+
+// Returns the file's name at Enter. With nothing typed, that's the one that was offered.
+pub fn ask_for_name(edit typed: Text, offered: Str) -> Text? {
+  var name: Text? = none
+  ui.row(gap: 1, () => {
+    ui.label("Save the list as", style: Style { bold: true })
+    if ui.text_input("name", edit typed, placeholder: offered) {
+      name = Text(if typed.is_blank() { offered } else { typed.trim() })
+    }
+
+    ui.label("Enter saves, Esc cancels", style: Style { dim: true })
+  })
+
+  name
 }

@@ -1,11 +1,12 @@
 // What the screen shows, and what each key does.
 import extra/term_ui as ui
-import extra/tui { Style }
+import extra/tui { Run, Style }
 import ./app { App }
 import ./fields { Field }
 import ./help
 import ./page { Page }
 import ./prompt { Prompt }
+import ./saving { Saver }
 import ./strips
 import ./summary
 import ./units { meters, percent }
@@ -20,12 +21,24 @@ const other_rows = 4
 const key_hints = "↑↓ move  Tab A/B  +- zoom  n stretch  g l w criteria  [ ] hole  ? help  q quit"
 
 // What has the keys.
-type Mode = browsing | prompting(Prompt) | reading_help
+type Mode = browsing | prompting(Prompt) | naming_file(Text) | reading_help
 
-// While the page of picks is open, it takes the place of the strips.
-pub type Screen { app: App, page: Page? = none, mode: Mode = :browsing }
+// While the page of picks is open, it takes the place of the strips. A notice takes that of the key
+// hints, until the next key.
+pub type Screen {
+  app: App,
+  saver: Saver,
+  page: Page? = none,
+  mode: Mode = :browsing,
+  notice: Run? = none,
+}
 
-pub fn Screen.new(take app: App) -> Screen { Screen { app } }
+// `list_name` is the file that the app's picks were loaded from.
+pub fn Screen.new(take app: App, list_name: Str? = none) -> Screen {
+  var saver = Saver.new()
+  if list_name is some(name) { saver.remember(name) }
+  Screen { app, saver }
+}
 
 // This runs again after every key.
 pub fn Screen.show(edit self) {
@@ -41,6 +54,14 @@ pub fn Screen.show(edit self) {
     match edit @mode {
       :browsing => @browse()
       :prompting(open) => if not open.show(edit @app) { @mode = :browsing }
+      :naming_file(typed) => {
+        if prompt.ask_for_name(edit typed, @saver.last_name) is some(name) {
+          @mode = :browsing
+          @save_as(name)
+        }
+
+        if ui.is_pressed(:escape) { @mode = :browsing }
+      }
       :reading_help => {
         ui.label("")
         if not help.show() { @mode = :browsing }
@@ -52,7 +73,18 @@ pub fn Screen.show(edit self) {
 }
 
 fn Screen.browse(edit self) {
-  ui.label(if @page is none { key_hints } else { page.key_hints }, style: Style { dim: true })
+  if @notice is some(notice) {
+    ui.label(notice.text, style: notice.style)
+  } else {
+    ui.label(if @page is none { key_hints } else { page.key_hints }, style: Style { dim: true })
+  }
+
+  ui.intercept_keys(_ => {
+    @notice = none
+    false
+  })
+
+  if ui.is_pressed(:char('s')) { @mode = :naming_file("") }
   if ui.is_pressed(:char('?')) { @mode = :reading_help }
   if edit @page is some(open) {
     if not open.handle_keys(edit @app) { @page = none }
@@ -64,6 +96,17 @@ fn Screen.browse(edit self) {
   for field in Field.all {
     if ui.is_pressed(:char(field.key)) { @mode = :prompting(Prompt.new(field, @app)) }
   }
+}
+
+fn Screen.save_as(edit self, name: Str) {
+  @saver.save(name, @app.composite) catch problem {
+    // The reason comes first, since a long name is cut off.
+    @notice = Run { text: "Not saved: {problem.message} ({name})", style: Style { color: :red } }
+    return
+  }
+
+  count = @app.composite.picks.list.size.with_noun("pick")
+  @notice = Run { text: "Saved {count} to {name}", style: Style { color: :green } }
 }
 
 fn show_strips(app: App) {

@@ -1,0 +1,49 @@
+// Saves the list of picks, and remembers which files it may replace.
+import io
+import system
+import ./composite { Composite }
+import ./lists
+import ./sheets { Problem }
+
+// `own_names` are those under which this run has loaded or saved a list.
+pub type Saver { own_names: Set<Text> = Set(), pub readonly last_name: Text = "picks.csv" }
+
+pub fn Saver.new() -> Saver { Saver {} }
+
+// Call this once the list has been loaded or saved under that name.
+pub fn Saver.remember(edit self, name: Str) {
+  _ = @own_names.add(name)
+  @last_name = name
+}
+
+pub fn Saver.save(edit self, name: Str, composite: Composite) {
+  // The user types the name, and may save wherever they could from their shell.
+  path = system.any_path(name)
+  text = lists.write(composite)
+  {
+    if @own_names.has(name) { replace_list(path, text) } else { io.save_new(path, text) }
+  } catch io.Error(e) {
+    fail Problem { message: why_not(e) }
+  }
+
+  @remember(name)
+}
+
+// Somebody may have added notes to the file, or put another in its place, since this run saw it.
+fn replace_list(path: Path, text: Str) {
+  io.update(path, contents => {
+    if contents is some(current) and not lists.has_list_header(current) {
+      fail Problem { message: "that file's columns are no longer those of a list" }
+    }
+
+    copy text.bytes
+  })
+}
+
+fn why_not(error: io.Error) -> Text {
+  match error.reason {
+    :exists => "that file exists, and this run didn't load or save it"
+    :missing => "there's no such folder"
+    else => "{error.reason}"
+  }
+}

@@ -1,0 +1,117 @@
+import file_details
+import system { FakeDisk }
+import ./app { App }
+import ./view { Screen }
+import ./viewer { Viewer, default_criteria, sample_holes, two_picks }
+
+const header = "hole,from,to,sampled_m,cu_pct,kg\n"
+const first_row = "DH-01,26.00,48.00,19.67,1.228,82.6\n"
+const second_row = "DH-02,40.00,64.00,22.12,0.852,92.9\n"
+const grades = "hole,from,to,cu\nDH-01,0,1,2\n"
+
+fn disk_with_grades() -> FakeDisk {
+  var disk = FakeDisk.new()
+  disk.files["grades.csv"] = copy grades.bytes
+  disk
+}
+
+with Fs, Disk, FileInfo, FileControl = disk_with_grades()
+
+test "s offers picks.csv, and Enter saves the list there" {
+  run_as_written()
+  var viewer = Viewer.new(sample_holes())
+  expect viewer.text_after(each("nc]nc", "]nc[nc", "nc]ncv") + "s")
+    .contains("Save the list as picks.csv")
+  screen = viewer.text_after("\r")
+  expect screen.contains("Saved 2 picks to picks.csv") and screen.contains(two_picks)
+  expect io.read_text("picks.csv") == header + first_row + second_row
+  expect not viewer.text_after("j").contains("Saved")
+}
+
+test "Escape cancels, and the letters of a name aren't commands" {
+  var viewer = Viewer.new(sample_holes())
+  before = viewer.text_after("nc")
+  expect viewer.text_after("sxq]v\x1b") == before and not viewer.session.has_quit()
+  expect Fs.files.keys() == ["grades.csv"]
+}
+
+test "the last name is offered, and any that this run saved can be replaced" {
+  run_as_written()
+  io.make_folders("shed")
+  var viewer = Viewer.new(sample_holes())
+  expect viewer.text_after("s\rncsshed/trial 2.csv\rs")
+    .contains("Save the list as shed/trial 2.csv")
+  expect io.read_text("picks.csv") == header
+    and io.read_text("shed/trial 2.csv") == header + first_row
+  expect viewer.text_after("\x1b]ncspicks.csv\r").contains("Saved 2 picks to picks.csv")
+  expect io.read_text("picks.csv") == header + first_row + second_row
+}
+
+test "a list that was loaded can be replaced, even if it has since been removed" {
+  run_as_written()
+  if each(true, false) { io.save("old.csv", "BHID;From;To\n") }
+  var viewer = Viewer.new(sample_holes())
+  viewer.screen = Screen.new(App.new(sample_holes(), default_criteria), list_name: "old.csv")
+  expect viewer.text_after("ncs\r").contains("Saved 1 pick to old.csv")
+  expect io.read_text("old.csv") == header + first_row
+}
+
+test "a save that's refused says why, and changes no file and no pick" {
+  run_as_written()
+  var viewer = Viewer.new(sample_holes())
+  _ = viewer.press("smine.csv\rnc]nc")
+  io.save("picks.csv", header)
+  file_details.make_symlink("grades.csv", "link.csv")
+  files = copy Fs.files
+
+  taken = "that file exists, and this run didn't load or save it"
+  (name, reason) = each(
+    ("grades.csv", taken),
+    ("picks.csv", taken),
+    ("./mine.csv", taken),
+    ("link.csv", taken),
+    ("nowhere/picks.csv", "there's no such folder"),
+  )
+
+  // Trying once doesn't make the name this run's own.
+  for _ in 0..2 {
+    screen = viewer.text_after("s{name}\r")
+    expect screen.contains("Not saved: {reason} ({name})") and screen.contains(two_picks)
+  }
+
+  expect Fs.files == files and viewer.text_after("s").contains("Save the list as mine.csv")
+}
+
+test "notes that were added to a saved list aren't destroyed" {
+  run_as_written()
+  var viewer = Viewer.new(sample_holes())
+  _ = viewer.press("ncs\r")
+  changed = each("hole,from,to,note\nDH-01,26,48,tray 9 is wet\n", grades, "Call the shed.")
+  io.save("picks.csv", changed)
+  expect viewer.text_after("]ncs\r").contains("Not saved: that file's columns are no longer")
+  expect io.read_text("picks.csv") == changed
+}
+
+test "a full disk leaves the old list" {
+  run_as_written()
+  var viewer = Viewer.new(sample_holes())
+  _ = viewer.press("ncs\r]nc")
+  files = copy Fs.files
+  Fs.free_bytes = 40
+  screen = viewer.text_after(each("s\r", "snew.csv\r"))
+  expect screen.contains("Not saved: the disk is full") and Fs.files == files
+}
+
+test "after a power cut at any point, a list is whole, and it's the new one if the screen said so" {
+  run_as_written()
+  var viewer = Viewer.new(sample_holes())
+  is_replacing = each(true, false)
+  _ = viewer.press(if is_replacing { "ncs\r]nc" } else { "nc]nc" })
+  before = copy Fs.files.get("picks.csv")
+
+  Disk.power_loss_after = each(0..10)
+  is_saved = viewer.text_after("s\r").contains("Saved 2 picks")
+  Disk.restart(each(0..5))
+  after = Fs.files.get("picks.csv")
+  expect after == (header + first_row + second_row).bytes or after == before and not is_saved
+}
