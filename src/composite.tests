@@ -27,6 +27,7 @@ test "each centimeter counts once, until it's removed" {
   expect viewer.text_after("]{between(0, 120)}x").contains(split)
   expect viewer.text_after("[{between(40, 40)}x{between(90, 90)}c").contains(split)
   expect not viewer.text_after("{between(0, 240)}x").contains("Composite")
+  expect viewer.quits_at_once()
 }
 
 test "holes are weighted by the core that they gave" {

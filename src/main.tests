@@ -116,3 +116,10 @@ test "a bad list is refused like a bad table" {
   Env.arguments += ["--picks", name]
   expect main() == 1 and Stdout.out.is_empty() and Log.lines == ["striplog: {name}: {reason}"]
 }
+
+test "Ctrl-C quits at once, though picks are unsaved" {
+  run_as_written()
+  Stdin.after(1s, each("c", "cq", "cv", "cs"))
+  Stdin.after(2s, "\x03")
+  expect main() == 130 and not Fs.files.has("picks.csv")
+}

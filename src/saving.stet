@@ -3,18 +3,27 @@ import io
 import system
 import ./composite { Composite }
 import ./lists
+import ./picks { Picks }
 import ./sheets { Problem }
 
-// `own_names` are those under which this run has loaded or saved a list.
-pub type Saver { own_names: Set<Text> = Set(), pub readonly last_name: Text = "picks.csv" }
+// `own_names` are those under which this run has loaded or saved a list. `last_picks` are
+// what it loaded or saved most recently.
+pub type Saver {
+  own_names: Set<Text> = Set(),
+  pub readonly last_name: Text = "picks.csv",
+  last_picks: Frozen<Picks> = Frozen.of(Picks.new()),
+}
 
 pub fn Saver.new() -> Saver { Saver {} }
 
 // Call this once the list has been loaded or saved under that name.
-pub fn Saver.remember(edit self, name: Str) {
+pub fn Saver.remember(edit self, name: Str, composite: Composite) {
   _ = @own_names.add(name)
   @last_name = name
+  @last_picks = composite.picks
 }
+
+pub fn Saver.is_up_to_date(self, composite: Composite) -> Bool { @last_picks == composite.picks }
 
 pub fn Saver.save(edit self, name: Str, composite: Composite) {
   // The user types the name, and may save wherever they could from their shell.
@@ -26,7 +35,7 @@ pub fn Saver.save(edit self, name: Str, composite: Composite) {
     fail Problem { message: why_not(e) }
   }
 
-  @remember(name)
+  @remember(name, composite)
 }
 
 // Somebody may have added notes to the file, or put another in its place, since this run saw it.

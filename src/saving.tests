@@ -80,6 +80,8 @@ test "a save that's refused says why, and changes no file and no pick" {
   }
 
   expect Fs.files == files and viewer.text_after("s").contains("Save the list as mine.csv")
+  _ = viewer.press("\x1b")
+  expect not viewer.quits_at_once()
 }
 
 test "notes that were added to a saved list aren't destroyed" {
@@ -114,4 +116,39 @@ test "after a power cut at any point, a list is whole, and it's the new one if t
   Disk.restart(each(0..5))
   after = Fs.files.get("picks.csv")
   expect after == (header + first_row + second_row).bytes or after == before and not is_saved
+}
+
+test "q warns just when the picks differ from those last saved" {
+  run_as_written()
+  var viewer = Viewer.new(sample_holes())
+  (keys, quits) = each(
+    ("", true),
+    ("ncx", true),
+    ("nc]nc", false),
+    ("nc]ncv", false),
+    ("nc]ncs\x1b", false),
+    ("nc]ncs\r", true),
+    ("nc]ncs\rxc", true),
+    ("nc]ncs\rx", false),
+    ("ncs\rx", false),
+    ("ncs\r]ncsother.csv\rx", false),
+  )
+  _ = viewer.press(keys)
+  expect viewer.quits_at_once() == quits
+}
+
+test "a second q quits, even on a screen that's too small" {
+  var viewer = Viewer.new(sample_holes())
+  _ = viewer.press("nc")
+  viewer.session.resize(each((80, 16), (79, 15)))
+  expect viewer.text_after("q").contains("unsaved picks") and not viewer.session.has_quit()
+  _ = viewer.press("q")
+  expect viewer.session.has_quit()
+}
+
+test "any other key only dismisses the warning" {
+  var viewer = Viewer.new(sample_holes())
+  before = viewer.text_after("nc" + each("", "v"))
+  key = each("x", "s", "]", "?", "Q", "\r", "\t", "\x1b", "\x1b[B", "\x11")
+  expect viewer.text_after("q{key}") == before and not viewer.quits_at_once()
 }

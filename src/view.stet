@@ -20,6 +20,11 @@ const other_rows = 4
 
 const key_hints = "↑↓ move  Tab A/B  +- zoom  n stretch  g l w criteria  [ ] hole  ? help  q quit"
 
+const unsaved_warning =
+  "There are unsaved picks. Press q again to quit, or any other key to go back."
+
+const warning_style = Style { color: :red, bold: true }
+
 // What has the keys.
 type Mode = browsing | prompting(Prompt) | naming_file(Text) | reading_help
 
@@ -31,12 +36,13 @@ pub type Screen {
   page: Page? = none,
   mode: Mode = :browsing,
   notice: Run? = none,
+  is_warning: Bool = false,  // whether the last key was a q that found unsaved picks
 }
 
 // `list_name` is the file that the app's picks were loaded from.
 pub fn Screen.new(take app: App, list_name: Str? = none) -> Screen {
   var saver = Saver.new()
-  if list_name is some(name) { saver.remember(name) }
+  if list_name is some(name) { saver.remember(name, app.composite) }
   Screen { app, saver }
 }
 
@@ -44,6 +50,7 @@ pub fn Screen.new(take app: App, list_name: Str? = none) -> Screen {
 pub fn Screen.show(edit self) {
   ui.with_size((columns, rows) => {
     if columns < min_columns or rows < min_rows {
+      if @is_warning { return ui.text(unsaved_warning, style: warning_style) }
       return ui.text(
         "The strip log needs {min_columns} columns and {min_rows} rows. Enlarge the terminal, or press q."
       )
@@ -51,6 +58,7 @@ pub fn Screen.show(edit self) {
 
     @app.follow_cursor(rows - other_rows - summary.rows(@app))
     if edit @page is some(open) { open.show(@app.composite, rows - 1) } else { show_strips(@app) }
+    if @is_warning { return ui.label(unsaved_warning, style: warning_style) }
     match edit @mode {
       :browsing => @browse()
       :prompting(open) => if not open.show(edit @app) { @mode = :browsing }
@@ -69,7 +77,23 @@ pub fn Screen.show(edit self) {
     }
   })
 
-  if ui.is_pressed(:char('q')) { ui.quit() }
+  if @is_warning {
+    @answer_warning()
+  } else if ui.is_pressed(:char('q')) {
+    if @saver.is_up_to_date(@app.composite) { ui.quit() } else { @is_warning = true }
+  }
+}
+
+fn Screen.answer_warning(edit self) {
+  ui.intercept_keys(event => {
+    match event {
+      :key(:char('c'), :ctrl) => return false  // The event loop quits.
+      :key(:char('q'), :plain) => ui.quit()
+      else => @is_warning = false
+    }
+
+    true
+  })
 }
 
 fn Screen.browse(edit self) {

@@ -22,6 +22,15 @@ pub fn Viewer.press(edit self, keys: Str) -> Frame {
 
 pub fn Viewer.text_after(edit self, keys: Str) -> Text { @press(keys).text() }
 
+// Presses q, and Escape if that only warns.
+pub fn Viewer.quits_at_once(edit self) -> Bool {
+  screen = @text_after("q")
+  if @session.has_quit() { return true }
+  expect screen.contains("unsaved picks")
+  expect not @text_after("\x1b").contains("unsaved picks")
+  false
+}
+
 pub fn holes_from(rocks: Str, grades: Str, recovery: Str) -> List<Hole> {
   sheets.holes_of(
     sheets.read_rocks(rocks),
