@@ -12,9 +12,13 @@ const keys = [
   ("z  f", "fit the cursors, or the whole hole"),
   ("g  l  w", "change the grade, minimum length or waste limit"),
   ("[  ]", "open the previous or next hole"),
+  ("c  x", "add what's between the cursors to the composite, or remove it"),
+  ("v", "list the picks: ↑ ↓ choose, x removes, Enter shows, Esc closes"),
+  ("s", "save the list of picks"),
 ]
 
 const marks = [
+  ("Depth ●", "some of the row is picked for the composite"),
   ("Rock +", "the longest rock type in the row, but it doesn't fill the row"),
   ("Lost █▌", "the share that was lost, spread evenly over each drill run"),
   ("Lost ??", "the share that the recovery table doesn't cover"),

@@ -326,6 +326,15 @@ test "the help fits on the screen, and takes the keys until it's closed" {
   expect screen_after(small_app(), "?jj" + each("?", "q", "\x1b")) == screen_after(small_app(), "")
 }
 
+test "the help gives the composite's keys and its mark" {
+  (keys, rows) = each(("", 24), (page_down, 16))
+  screen =
+    screen_after(small_app(), "?", (80, rows)) + screen_after(small_app(), "?{keys}", (80, rows))
+  for text in ["c  x  ", "or remove it", "Enter shows, Esc closes", "save the list", "Depth ●"] {
+    expect screen.contains(text)
+  }
+}
+
 test "whatever is pressed, at any size, the cursor stays in view and in the hole" {
   var keys: List<Text> = [
     up,
