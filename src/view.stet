@@ -99,14 +99,13 @@ fn Screen.answer_warning(edit self) {
 fn Screen.browse(edit self) {
   if @notice is some(notice) {
     ui.label(notice.text, style: notice.style)
+    ui.intercept_keys(_ => {
+      @notice = none
+      false
+    })
   } else {
     ui.label(if @page is none { key_hints } else { page.key_hints }, style: Style { dim: true })
   }
-
-  ui.intercept_keys(_ => {
-    @notice = none
-    false
-  })
 
   if ui.is_pressed(:char('s')) { @mode = :naming_file("") }
   if ui.is_pressed(:char('?')) { @mode = :reading_help }
