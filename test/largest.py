@@ -1,5 +1,8 @@
 #!/usr/bin/env python3
-"""Runs $PROGRAM on the largest hole: 20 km, with an assay for every centimeter."""
+"""Runs $PROGRAM on the largest hole: 20 km, with an assay for every centimeter.
+
+It runs once with no picks, and once with a million.
+"""
 import fcntl
 import os
 import pty
@@ -24,14 +27,14 @@ write_table("rocks.csv", "rock", 25, lambda top: f"Rock {top % 7}")
 write_table("grades.csv", "cu", 1, lambda top: 0 if top % 10 == 9 else 1)
 write_table("recovery.csv", "recovered", 100, lambda top: 1)
 
-keyboard, terminal = pty.openpty()
-fcntl.ioctl(terminal, termios.TIOCSWINSZ, struct.pack("4H", 24, 100, 0, 0))
-command = [os.environ["PROGRAM"], "rocks.csv", "grades.csv", "recovery.csv"]
-program = subprocess.Popen(command, stdin=terminal, stdout=terminal)
-os.close(terminal)
+# Every other centimeter, deepest first, is the most picks that the hole can have.
+with open("picks.csv", "w") as file:
+    file.write("from,to\n")
+    for top in reversed(range(0, DEPTH, 2)):
+        file.write(f"{top / 100:.2f},{(top + 1) / 100:.2f}\n")
 
 
-def type_and_wait(keys, text):
+def type_and_wait(keyboard, keys, text):
     started, shown = time.monotonic(), b""
     os.write(keyboard, keys.encode())
     while text.encode() not in shown:
@@ -40,16 +43,42 @@ def type_and_wait(keys, text):
     print(f"{time.monotonic() - started:.2f} s for {keys!r}")
 
 
-try:
-    type_and_wait("", "#1 19999.99 m 0.900%")
-    type_and_wait("n", "#1, waste run 0.01 m")
-    type_and_wait("w0\rl0\r", "200,000 stretches")
-    os.write(keyboard, b"q")
+def run(options, steps):
+    """Each step is the keys to type and the text to wait for. Then it quits."""
+    keyboard, terminal = pty.openpty()
+    fcntl.ioctl(terminal, termios.TIOCSWINSZ, struct.pack("4H", 24, 100, 0, 0))
+    command = [os.environ["PROGRAM"], "rocks.csv", "grades.csv", "recovery.csv", *options]
+    program = subprocess.Popen(command, stdin=terminal, stdout=terminal)
+    os.close(terminal)
     try:
-        while os.read(keyboard, 65536):
-            pass
-    except OSError:
-        pass  # On Linux, this is how a read says that the program has closed the terminal.
-    assert program.wait() == 0
-finally:
-    program.kill()
+        for keys, text in steps:
+            type_and_wait(keyboard, keys, text)
+        os.write(keyboard, b"q")
+        try:
+            while os.read(keyboard, 65536):
+                pass
+        except OSError:
+            pass  # On Linux, this is how a read says that the program has closed the terminal.
+        assert program.wait() == 0
+    finally:
+        program.kill()
+
+
+run([], [
+    ("", "#1 19999.99 m 0.900%"),
+    ("n", "#1, waste run 0.01 m"),
+    ("w0\rl0\r", "200,000 stretches"),
+])
+
+# Only what has changed is drawn, so a step that changes a few digits ends with Ctrl-L.
+run(["--picks", "picks.csv"], [
+    ("", "Composite: 1,000,000 picks, 10000.00 m sampled, 1.000% Cu, 42000.0 kg"),
+    ("v", "Sampled m"),
+    ("x\x0c", "Composite: 999,999 picks, 9999.99 m sampled, 1.000% Cu, 41999.9 kg"),
+    ("\x1b[F\x0c", "19999.98"),
+    ("s\r", "Saved"),
+])
+
+with open("picks.csv") as file:
+    rows = file.read().splitlines()
+assert len(rows) == 1_000_000 and rows[-1] == "19999.98,19999.99,0.01,1.000,0.0"
