@@ -34,6 +34,9 @@ pub type App {
   claim @viewport.hole == @holes.value[@hole_index].span
   claim @holes.value[@hole_index].span.contains(@cursors.span())
 
+  // The composite is of these holes.
+  claim @composite.holes == @holes
+
 pub fn App.new(
   take holes: List<Hole>,
   criteria: Criteria,
@@ -44,17 +47,16 @@ pub fn App.new(
   claim result.holes.value == holes and result.hole_index == 0 and result.criteria == criteria
 
   rock_numbers = Frozen.of(number_rocks(holes))
-  frozen = Frozen.of(holes)
-  App.open(frozen, 0, rock_numbers, criteria, Composite.new(frozen, kg_per_m, picks))
+  App.open(Composite.new(Frozen.of(holes), kg_per_m, picks), 0, rock_numbers, criteria)
 }
 
 fn App.open(
-  holes: Frozen<List<Hole>>,
+  composite: Composite,
   hole_index: Size,
   rock_numbers: Frozen<Map<Text, Size>>,
   criteria: Criteria,
-  composite: Composite,
 ) -> App {
+  holes = composite.holes
   hole = holes.value[hole_index]
   App {
     holes,
@@ -96,11 +98,11 @@ pub fn App.hole_count(self) -> Size { @holes.value.size }
 // first.
 pub fn App.change_hole(edit self, places: Int) {
   claim @hole_index == (old @hole_index + places).floor_mod(@holes.value.size)
-  claim @holes == old @holes and @criteria == old @criteria
+  claim @holes == old @holes and @criteria == old @criteria and @composite == old @composite
 
   index = (@hole_index + places).floor_mod(@hole_count())
   if index == @hole_index { return }
-  self = App.open(@holes, index, @rock_numbers, @criteria, @composite)
+  self = App.open(@composite, index, @rock_numbers, @criteria)
 }
 
 pub fn App.stretches(self) -> [Stretch] { @found.value }
@@ -115,7 +117,8 @@ pub fn App.rock_number(self, rock: Str) -> Size {
   @rock_numbers.value.get(rock) else panic("every rock type was numbered")
 }
 
-// The hole, the criteria, the stretches and the cursors are the same, and so is their blend.
+// The hole, the criteria, the stretches, the picks and the cursors are the same, and so is their
+// blend.
 spec fn App.differs_only_in_view(self, other: App) -> Bool {
   @holes == other.holes
     and @hole_index == other.hole_index
@@ -123,6 +126,7 @@ spec fn App.differs_only_in_view(self, other: App) -> Bool {
     and @found == other.found
     and @cursors == other.cursors
     and @full_bar == other.full_bar
+    and @composite == other.composite
 }
 
 // Call this after each key and each resize, to keep the active cursor on the screen.
@@ -182,9 +186,17 @@ fn App.select(edit self, span: Span) {
 
 pub fn App.between_cursors(self) -> Pick { Pick { hole: @hole_index, span: @cursors.span() } }
 
-pub fn App.add_pick(edit self, range: Pick) { @composite.add(range) }
+pub fn App.add_pick(edit self, range: Pick) {
+  claim @stretches() == (old self).stretches()
 
-pub fn App.remove_pick(edit self, range: Pick) { @composite.remove(range) }
+  @composite.add(range)
+}
+
+pub fn App.remove_pick(edit self, range: Pick) {
+  claim @stretches() == (old self).stretches()
+
+  @composite.remove(range)
+}
 
 pub fn App.zoom_in(edit self) {
   claim @differs_only_in_view(old self)
@@ -234,6 +246,8 @@ pub fn App.set(edit self, field: Field, value: Int) {
   claim every other: Field {
     @value_of(other) == if other == field { value } else { (old self).value_of(other) }
   }
+
+  claim @composite == old @composite
 
   match field {
     :cursor_a => @cursors = Cursors { ..@cursors, a: value, active: :a }

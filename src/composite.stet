@@ -1,5 +1,6 @@
 // The core that's picked for a trial, and what it adds up to.
 import ./blends { Blend }
+import ./centimeters { Kind, copper_of, length_of }
 import ./holes { Hole, RockLength }
 import ./picks { Pick, Picks }
 import ./units { KgPerMeter, Kilograms, meters, percent }
@@ -11,6 +12,35 @@ pub type Composite {
   pub readonly picks: Frozen<Picks>,
   pub readonly blend: Blend,
 }
+  claim is_blend_of(@blend, @picks.value.list, @holes.value)
+
+// Each field is just what the tables say of the centimeters that are picked.
+spec fn is_blend_of(blend: Blend, picks: [Pick], holes: [Hole]) -> Bool {
+  blend.sampled == picks.sum(pick => length_in(:sampled, pick, holes))
+    and blend.unassayed == picks.sum(pick => length_in(:unassayed, pick, holes))
+    and blend.lost == picks.sum(pick => length_in(:lost, pick, holes))
+    and blend.unlogged == picks.sum(pick => length_in(:unlogged, pick, holes))
+    and blend.copper == picks.sum(pick => copper_in(pick, holes))
+}
+
+spec fn length_in(kind: Kind, pick: Pick, holes: [Hole]) -> Int {
+  hole = holes.get(pick.hole) else return 0
+  length_of(kind, hole.assays, hole.runs, pick.span.top, pick.span.bottom)
+}
+
+spec fn copper_in(pick: Pick, holes: [Hole]) -> Int {
+  hole = holes.get(pick.hole) else return 0
+  copper_of(hole.assays, hole.runs, pick.span.top, pick.span.bottom)
+}
+
+// The figures don't depend on the order or the portions in which the core was picked.
+pub proof fn centimeters_decide_the_figures(one: Composite, other: Composite) {
+  require identical(one.holes, other.holes)
+  require every hole: Int, depth: Int { one.picks.has(hole, depth) == other.picks.has(hole, depth) }
+  claim one.picks.list == other.picks.list and one.blend == other.blend
+
+  picks.centimeters_decide_the_picks(one.picks.value, other.picks.value)
+}
 
 // Each pick has to be inside its hole.
 pub fn Composite.new(
@@ -19,17 +49,34 @@ pub fn Composite.new(
   take picks: Picks,
 ) -> Composite {
   var blend = Blend {}
-  for pick in picks.list { blend = blend.plus(holes.value[pick.hole].blend(pick.span)) }
+  for at, pick in picks.list {
+    invariant is_blend_of(blend, picks.list[..at], holes.value)
+
+    blend = blend.plus(holes.value[pick.hole].blend(pick.span))
+  }
+
   Composite { holes, kg_per_m, picks: Frozen.of(picks), blend }
 }
 
 pub fn Composite.add(edit self, range: Pick) {
+  claim every hole: Int, depth: Int {
+    @picks.has(hole, depth) == ((old @picks).has(hole, depth) or range.has(hole, depth))
+  }
+
+  claim identical(@holes, old @holes) and @kg_per_m == old @kg_per_m
+
   var changed = copy @picks.value
   changed.add(range)
   self = Composite.new(@holes, @kg_per_m, changed)
 }
 
 pub fn Composite.remove(edit self, range: Pick) {
+  claim every hole: Int, depth: Int {
+    @picks.has(hole, depth) == ((old @picks).has(hole, depth) and not range.has(hole, depth))
+  }
+
+  claim identical(@holes, old @holes) and @kg_per_m == old @kg_per_m
+
   var changed = copy @picks.value
   changed.remove(range)
   self = Composite.new(@holes, @kg_per_m, changed)

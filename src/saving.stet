@@ -26,6 +26,14 @@ pub fn Saver.remember(edit self, name: Str, composite: Composite) {
 pub fn Saver.is_up_to_date(self, composite: Composite) -> Bool { @last_picks == composite.picks }
 
 pub fn Saver.save(edit self, name: Str, composite: Composite) {
+  // Only `replace_list` can write over a file.
+  claim never uses files except [io.save_new, replace_list]
+  claim if not (old @own_names).has(name) { replace_list never called }
+
+  // A save that fails neither makes the name this run's own nor counts the picks as saved.
+  claim if fails { identical(self, old self) }
+  claim if succeeds { io.save_new returned _ or replace_list returned _ }
+
   // The user types the name, and may save wherever they could from their shell.
   path = system.any_path(name)
   text = lists.write(composite)

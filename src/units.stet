@@ -46,5 +46,8 @@ pub type Kilograms = Decimal(1)
 
 // Rounds down, so that a trial never counts on core that isn't there.
 pub fn mass_of(centimeters: Int, kg_per_m: KgPerMeter) -> Kilograms {
+  // A centimeter at 0.01 kg to the meter is a thousandth of 0.1 kg.
+  claim 0 <= centimeters * kg_per_m.units - 1000 * result.units < 1000
+
   Kilograms.units((centimeters * kg_per_m.units).floor_div(1000))
 }
