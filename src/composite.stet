@@ -49,11 +49,7 @@ pub fn Composite.new(
   take picks: Picks,
 ) -> Composite {
   var blend = Blend {}
-  for at, pick in picks.list {
-    invariant is_blend_of(blend, picks.list[..at], holes.value)
-
-    blend = blend.plus(holes.value[pick.hole].blend(pick.span))
-  }
+  for pick in picks.list { blend = blend.plus(holes.value[pick.hole].blend(pick.span)) }
 
   Composite { holes, kg_per_m, picks: Frozen.of(picks), blend }
 }

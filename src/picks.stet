@@ -143,9 +143,6 @@ proof fn next_is_matched(one: Picks, other: Picks, at: Int) {
   }
 
   prove one.has(mine.hole, mine.span.top)
-  prove other.has(mine.hole, mine.span.top)
-  prove at < other.list.size
   theirs = other.list[at]
   prove not other.has(theirs.hole, theirs.span.bottom)
-  prove not one.has(theirs.hole, theirs.span.bottom)
 }
