@@ -1,12 +1,13 @@
 # Drill Core Strip Log
 A terminal viewer that lines up rock types, copper grades and lost core by depth. It outlines the
-stretches that are rich enough to test, and two cursors give the blend between any depths.
+stretches that are rich enough to test, and two cursors give the blend between any depths. Core
+from several holes can be picked into a trial composite, and saved as a list for the core shed.
 
     stet build
     tmp/main sample/rocks.csv sample/grades.csv sample/recovery.csv
 
-It needs a terminal of at least 80 by 16, and only reads its files. The sample is made up. This is
-part of the screen after `n` and `z`:
+It needs a terminal of at least 80 by 16, and writes no file but the list that you save. The sample
+is made up. This is part of the screen after `n` and `z`:
 
     5 stretches with grade ≥ 0.500%, length ≥ 6.00 m, waste run ≤ 3.00 m
        Depth m Rock                 Lost       Cu % 0       2%  Stretch (sampled m)
@@ -31,10 +32,52 @@ part of the screen after `n` and `z`:
 | `n` `p` | Put the cursors around the next or previous stretch |
 | `+` `-`, `z`, `f` | Zoom, fit the cursors, or fit the whole hole |
 | `[` `]` | Open the previous or next hole |
+| `c` `x` | Add what's between the cursors to the composite, or take it out |
+| `v`, `s` | List the picks, or save the list |
 | `?`, `q` | Explain the keys and the marks, or quit |
 
 The criteria start as on the screen above, unless you give `--grade`, `--min-length` or
 `--max-waste`, as in `--grade 0.8`.
+
+## Making a list
+1. In the sample, press `n` to put the cursors around the first stretch, and `c` to add it to the
+   composite. Any depths will do, and they needn't be a stretch. `●` marks each row that has some.
+2. Press `]`, `n` and `c` to add a stretch from the next hole. A *pick* is an unbroken range in one
+   hole, so ranges that overlap or touch join. `x` takes out what's between the cursors.
+3. Press `v` to see the picks. ↑ and ↓ choose one, `x` removes it, Enter shows it in the strips, and
+   Escape closes the page. If the rock types don't fit, ↓ or Page Down goes on to them.
+
+       Composite: 2 picks, 41.79 m sampled, 1.029% Cu, 175.5 kg
+       4.21 m lost, 0.00 m not assayed, 0.00 m unlogged
+         Hole     From m      To m Sampled m      Cu %        kg
+       > DH-01     26.00     48.00     19.67     1.228      82.6
+         DH-02     40.00     64.00     22.12     0.852      92.9
+
+         Rock types, by drilled length
+               36.70 m Breccia
+               ...
+
+4. Press `s`, and then Enter for the name that's offered, or type another. This is picks.csv:
+
+       hole,from,to,sampled_m,cu_pct,kg
+       DH-01,26.00,48.00,19.67,1.228,82.6
+       DH-02,40.00,64.00,22.12,0.852,92.9
+
+5. To go on with it another day, add `--picks picks.csv` to the command.
+
+The composite's grade is one blend of all the picks. Its mass is the sampled length times
+`--kg-per-m`, rounded down to 0.1 kg. That's 4.2 unless you give it, for half HQ core, and may be
+above 0 and up to 100, with 2 decimals. **Mass leaves out unassayed core,** and unlogged depths too,
+so the trays may hold more than it says.
+
+A save writes the whole file or changes nothing. It replaces a file only if this run loaded or saved
+a list under that same name, and the file still has only a list's columns. If there are unsaved
+picks, `q` warns, and a second `q` quits. Ctrl-C quits at once.
+
+A list's hole, `from` and `to` columns are read like a table's, and it has a hole column just when
+the tables do. `sampled_m`, `cu_pct` and `kg` are optional and ignored, since the figures come from
+today's tables. Any other column is refused, so keep notes in another file. An unknown hole, depths
+outside the hole and rows that overlap are refused with their line.
 
 ## The tables
 Each is a CSV file in UTF-8 with a header, and has intervals of its own.
@@ -117,6 +160,13 @@ may have more or less weight than it was given, and a gap may be longer, as said
   the blend between the cursors. At any scale, each centimeter of the hole belongs to exactly one
   row, and a row has an outline just when a stretch overlaps it. Zooming goes the way that it says,
   until a row is a centimeter or the whole hole is on the screen.
+- **The composite.** Adding or removing a range changes just those centimeters, and none is in two
+  picks. The same centimeters always make the same picks and the same blend, in whatever order or
+  portions they came. That blend is just what the tables say of them. Changing the hole, the scale
+  or a criterion changes no pick, and picking changes no stretch.
+- **Mass.** A length's mass is its exact product with `--kg-per-m`, rounded down once.
+- **Saving.** Under a name that it hasn't been told is this run's, a save only ever asks for a new
+  file. One that fails doesn't make the name this run's, or count the picks as saved.
 
 **Checked on every search:** each stretch meets the grade, the minimum length and the waste limit,
 and none overlap. The search itself isn't proved, and would panic sooner than return a bad stretch.
@@ -137,6 +187,12 @@ tables that don't line up and have gaps:
 - What each key does, how a typed number is read, and all that's drawn. src/sessions.tests follows
   three tables from their text to the screen, and checks every row and the summary at each scale and
   after random keys.
+- The composite's line, its marks and its page, with each mass and each rock type's length.
 
-The options, the help page and the exit codes are tested by examples. test/largest.py opens a 20 km
-hole with two million assays, which takes under two seconds and about 300 MB.
+That a saved list loads as the same picks is tested on random picks and hole names. The options, the
+help page, the exit codes, scrolling the page, a list's refusals, which names are this run's and the
+warning at `q` are tested by examples. So is saving on a disk that's full or loses power.
+
+test/largest.py opens a 20 km hole with two million assays, which takes under two seconds and about
+300 MB. With a million picks it takes about two seconds and 350 MB, and under half a second to
+remove one or to save them.
