@@ -1,8 +1,9 @@
 # Notes
 
 ## Open questions
-- May a save replace a list that somebody has added a column to since this run loaded or saved it?
-  The name is the same, but the ticket doesn't want notes destroyed. For now the save is refused.
+- May a pick's bags differ by a centimeter? The ticket wants them all the same length, but 10 m in
+  three bags can't be, with depths of 2 decimals. Three of 3.33 m would leave out a centimeter, and
+  break rules 5 and 11. For now they're 3.33, 3.33 and 3.34 m.
 
 ## Rules that must always hold
 1. A blend weights each grade by the length of core that was sampled.
@@ -23,9 +24,12 @@
    come from rounded figures.
 10. Picks outlast any change of hole, scale or criteria, and never affect a stretch.
 11. Saving a list and loading it with the same tables gives the same composite.
-12. A save replaces a file only if this run loaded or saved it as a list, under that same name. It
-    writes the whole file or changes nothing, and the picks stay either way.
+12. A save replaces a file only if this run loaded or saved it as a list, under that same name, and
+    nobody has since added a column that a list can't have. It writes the whole file or changes
+    nothing, and the picks stay either way.
 13. `q` never quits without a warning while the composite differs from the one last loaded or saved.
+14. No bag is longer than `--bag-length`, and no pick is cut into more bags than that takes.
+15. `--bag-length` changes no pick and no stretch, and no figure in the strips or on the page of picks.
 
 ## Other rules
 - Grades are shown to 3 decimals, rounded down. The chosen grade has at most 3.
@@ -59,7 +63,12 @@
 - A hole that's missing from a file opens with nothing measured in that strip.
 - Opening another hole keeps the criteria, and resets the cursors and the scale.
 - The composite's line takes a row from the strips, which can change the scale that fits the hole.
-- Each pick's mass is rounded down by itself, so the rows may add up to less than the composite.
+- Each pick's or bag's mass is rounded down by itself, so the rows may add up to less than the
+  composite, and a pick's bags to less than the pick.
+- A cut between two bags is where equal bags would put it, with its depth rounded down to the
+  centimeter.
+- The warning at `q` goes by the picks alone. A list that was loaded and not changed counts as saved,
+  even if `--bag-length` would cut it another way.
 - The page of picks gives its lost, unassayed and unlogged lengths even if they're 0. Rock types of
   the same length go by the first pick that has them, and depths with no rock type come last.
 - A long name wraps on the page. `x` and Enter do nothing while the chosen pick is off the screen.
