@@ -1,5 +1,6 @@
 // The list of picks for the core shed, as CSV.
 import csv
+import ./bags { BagLength }
 import ./composite { Composite }
 import ./holes { Hole }
 import ./picks { Pick, Picks }
@@ -13,8 +14,10 @@ const figure_headings: [Str; 3] = ["sampled_m", "cu_pct", "kg"]
 
 data Row { line: Size, range: Pick }
 
-// Names are written exactly, with no mark to protect them in a spreadsheet, so that they read back.
-pub fn write(composite: Composite) -> Text {
+// With a bag length, each bag has a row in place of its pick's. They touch, so they read back as
+// it. Names are written exactly, with no mark to protect them in a spreadsheet, so that they read
+// back.
+pub fn write(composite: Composite, bag_length: BagLength? = none) -> Text {
   holes = composite.holes.value
   var writer = csv.Writer.for_programs(',', line_ending: :lf)
   if holes[0].has_name() { writer.write_cell("hole") }
@@ -22,17 +25,28 @@ pub fn write(composite: Composite) -> Text {
   writer.end_row()
 
   for pick in composite.picks.list {
-    blend = composite.blend_of(pick)
-    if holes[0].has_name() { writer.write_cell(holes[pick.hole].name) }
-    writer.write_cell(meters(pick.span.top))
-    writer.write_cell(meters(pick.span.bottom))
-    writer.write_cell(meters(blend.sampled))
-    writer.write_cell(blend.grade().map(grade => percent(grade)) else "")
-    writer.write_cell(composite.mass_of(blend).text())
-    writer.end_row()
+    if bag_length is some(limit) {
+      for span in bags.cut(pick.span, limit) {
+        write_row(edit writer, composite, Pick { ..pick, span })
+      }
+    } else {
+      write_row(edit writer, composite, pick)
+    }
   }
 
   writer.take_text()
+}
+
+fn write_row(edit writer: csv.Writer, composite: Composite, range: Pick) {
+  holes = composite.holes.value
+  blend = composite.blend_of(range)
+  if holes[0].has_name() { writer.write_cell(holes[range.hole].name) }
+  writer.write_cell(meters(range.span.top))
+  writer.write_cell(meters(range.span.bottom))
+  writer.write_cell(meters(blend.sampled))
+  writer.write_cell(blend.grade().map(grade => percent(grade)) else "")
+  writer.write_cell(composite.mass_of(blend).text())
+  writer.end_row()
 }
 
 pub fn read(text: Str, holes: [Hole]) -> Picks {

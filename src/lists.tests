@@ -1,5 +1,6 @@
 import random
-import ./model
+import ./exports { decimal }
+import ./model { Model, Picked, Tables }
 import ./spans { Span }
 import ./viewer { banded_hole, holes_from, rich_and_poor_holes, sample_holes }
 
@@ -135,4 +136,45 @@ test "any list reads back as the same picks, whatever the holes are called" (see
 
   saved = composite_of(holes, ranges)
   expect read(write(saved), saved.holes.value) == saved.picks.value
+
+  bag_length = units.Meters.units(10 + rng.below(20))
+  expect read(write(saved, bag_length), saved.holes.value) == saved.picks.value
+}
+
+test "a bag with no sample is listed, with a blank grade" {
+  expect write(composite_of(sample_holes(), [(0, 0, 2000)]), bag_length: 10) == """
+    hole,from,to,sampled_m,cu_pct,kg
+    DH-01,0.00,10.00,0.00,,0.0
+    DH-01,10.00,20.00,6.90,0.034,28.9
+
+    """
+}
+
+test "each bag's row has what the tables say of its centimeters" (seed: u32) {
+  var rng = random.new(seed), picked = Picked {}
+  tables = Tables.random(edit rng, 300)
+  slow = Model.new(tables)
+  for _ in 0..3 {
+    top = slow.top + rng.below(slow.centimeters.size)
+    picked.set(0, top, min(top + 1 + rng.below(120), slow.bottom()), true)
+  }
+
+  limit = 10 + rng.below(40)
+  var rows: List<Text> = ["from,to,sampled_m,cu_pct,kg"]
+  for (_, top, bottom) in picked.ranges() {
+    for (from, to) in model.bags_between(top, bottom, limit) {
+      blend = slow.blend(from, to)
+      grade = if blend.sampled > 0 {
+        decimal(blend.copper / blend.sampled / 10, 3)
+      } else {
+        Text("")
+      }
+
+      mass = decimal(blend.sampled * 42 / 100, 1)
+      rows.push("{decimal(from, 2)},{decimal(to, 2)},{decimal(blend.sampled, 2)},{grade},{mass}")
+    }
+  }
+
+  saved = composite_of([tables.hole()], picked.ranges())
+  expect write(saved, units.Meters.units(limit)) == rows.join("\n") + "\n"
 }

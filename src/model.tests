@@ -310,3 +310,17 @@ pub fn Picked.ranges(self) -> List<(Int, Int, Int)> {
 
   ranges
 }
+
+// Returns each bag's top and bottom. It tries one more bag until they fit, and gives each
+// centimeter to the equal share in which it ends.
+pub fn bags_between(top: Int, bottom: Int, limit: Int) -> List<(Int, Int)> {
+  length = bottom - top
+  var count = 1, bags = List<(Int, Int)>()
+  while count * limit < length { count += 1 }
+  for depth in top..bottom {
+    if (depth + 1 - top) * count > bags.size * length { bags.push((depth, depth)) }
+    bags[bags.size - 1].1 += 1
+  }
+
+  bags
+}
