@@ -9,6 +9,7 @@ import system
 import terminal
 import extra/term_ui as ui
 import ./app { App }
+import ./bags { BagLength }
 import ./lists
 import ./picks { Picks }
 import ./sheets { Problem }
@@ -27,6 +28,7 @@ data Options {
   max_waste: ChosenMeters = 3,  // the longest run of poor or missing core in it, in meters
   kg_per_m: KgPerMeter = units.half_hq_core,  // what a meter of sampled core weighs, in kg
   picks: cli.File?,  // a saved list of picks to start with
+  bag_length: BagLength?,  // save each pick as equal bags no longer than this, in meters
 }
 
 Options is cli.Cli { rocks as "ROCKS", grades as "GRADES", recovery as "RECOVERY" }
@@ -82,7 +84,7 @@ fn main() -> u8 {
     return io.report(1, "striplog: {system.unquoted_line(problem.message)}")
   }
 
-  var state = Screen.new(loaded, options.picks?.text())
+  var state = Screen.new(loaded, options.picks?.text(), options.bag_length)
   ending = run_on_screen(edit state) catch e {
     return io.report(1, "striplog: can't use the terminal: {e}")
   }

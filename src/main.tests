@@ -123,3 +123,34 @@ test "Ctrl-C quits at once, though picks are unsaved" {
   Stdin.after(2s, "\x03")
   expect main() == 130 and not Fs.files.has("picks.csv")
 }
+
+test "a bag length cuts the list that's saved" {
+  run_as_written()
+  Fs.files["rocks.csv"] = copy "from,to,rock\n0,6,Skarn\n".bytes
+  Fs.files["grades.csv"] = copy "from,to,cu\n0,3,1\n3,6,2\n".bytes
+  Fs.files["recovery.csv"] = copy "from,to,recovered\n0,6,6\n".bytes
+  Env.arguments += ["--bag-length", "2.5", "--kg-per-m", "10"]
+  Stdin.after(1s, "cs\r")
+  Stdin.after(2s, "q")
+  expect main() == 0
+  expect io.read_text("picks.csv") == """
+    from,to,sampled_m,cu_pct,kg
+    0.00,2.00,2.00,1.000,20.0
+    2.00,4.00,2.00,1.500,20.0
+    4.00,6.00,2.00,2.000,20.0
+
+    """
+}
+
+test "a bag length that's out of range is refused by name" {
+  run_as_written()
+  Env.arguments += ["--bag-length", each("0", "0.09", "100.01", "2.505", "-1", "long", "")]
+  expect main() == 2 and Log.lines[0].contains("--bag-length")
+}
+
+test "a bag length may be from 0.1 to 100" {
+  run_as_written()
+  Env.arguments += ["--bag-length", each("0.1", "100")]
+  Stdin.after(1s, "q")
+  expect main() == 0
+}

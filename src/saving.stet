@@ -1,6 +1,7 @@
 // Saves the list of picks, and remembers which files it may replace.
 import io
 import system
+import ./bags { BagLength }
 import ./composite { Composite }
 import ./lists
 import ./picks { Picks }
@@ -9,12 +10,13 @@ import ./sheets { Problem }
 // `own_names` are those under which this run has loaded or saved a list. `last_picks` are
 // what it loaded or saved most recently.
 pub type Saver {
+  bag_length: BagLength?,
   own_names: Set<Text> = Set(),
   pub readonly last_name: Text = "picks.csv",
   last_picks: Frozen<Picks> = Frozen.of(Picks.new()),
 }
 
-pub fn Saver.new() -> Saver { Saver {} }
+pub fn Saver.new(bag_length: BagLength?) -> Saver { Saver { bag_length } }
 
 // Call this once the list has been loaded or saved under that name.
 pub fn Saver.remember(edit self, name: Str, composite: Composite) {
@@ -36,7 +38,7 @@ pub fn Saver.save(edit self, name: Str, composite: Composite) {
 
   // The user types the name, and may save wherever they could from their shell.
   path = system.any_path(name)
-  text = lists.write(composite)
+  text = lists.write(composite, @bag_length)
   {
     if @own_names.has(name) { replace_list(path, text) } else { io.save_new(path, text) }
   } catch io.Error(e) {
@@ -44,6 +46,14 @@ pub fn Saver.save(edit self, name: Str, composite: Composite) {
   }
 
   @remember(name, composite)
+}
+
+// Says what a saved list of the composite holds, as in "2 picks in 4 bags".
+pub fn Saver.describe(self, composite: Composite) -> Text {
+  pick_count = composite.picks.list.size.with_noun("pick")
+  limit = @bag_length else return pick_count
+  bag_count = composite.picks.list.sum(pick => bags.count(pick.span, limit)).with_noun("bag")
+  "{pick_count} in {bag_count}"
 }
 
 // Somebody may have added notes to the file, or put another in its place, since this run saw it.

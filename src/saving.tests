@@ -1,6 +1,7 @@
 import file_details
 import system { FakeDisk }
 import ./app { App }
+import ./units { Meters }
 import ./view { Screen }
 import ./viewer { Viewer, default_criteria, sample_holes, two_picks }
 
@@ -151,4 +152,59 @@ test "any other key only dismisses the warning" {
   before = viewer.text_after("nc" + each("", "v"))
   key = each("x", "s", "]", "?", "Q", "\r", "\t", "\x1b", "\x1b[B", "\x11")
   expect viewer.text_after("q{key}") == before and not viewer.quits_at_once()
+}
+
+fn sample_viewer(bag_length: BagLength) -> Viewer {
+  var viewer = Viewer.new(sample_holes())
+  viewer.screen = Screen.new(App.new(sample_holes(), default_criteria), none, bag_length)
+  viewer
+}
+
+const two_bags = "DH-01,26.00,37.00,9.81,1.134,41.2\nDH-01,37.00,48.00,9.86,1.322,41.4\n"
+
+test "with a bag length, a save lists the bags and gives both counts" {
+  run_as_written()
+  var viewer = sample_viewer(12)
+  expect viewer.text_after(each("nc]nc", "]nc[nc", "nc]ncv", "ncs\r]nc")).contains(two_picks)
+  expect viewer.text_after("s\r").contains("Saved 2 picks in 4 bags to picks.csv")
+  expect viewer.quits_at_once()
+  expect io.read_text("picks.csv")
+    == header
+      + two_bags
+      + "DH-02,40.00,52.00,10.84,1.005,45.5\nDH-02,52.00,64.00,11.28,0.704,47.3\n"
+}
+
+test "a pick is saved in the fewest bags that fit" {
+  run_as_written()
+  five_bags = """
+    DH-01,26.00,30.40,3.95,1.004,16.5
+    DH-01,30.40,34.80,4.04,1.038,16.9
+    DH-01,34.80,39.20,3.69,1.461,15.4
+    DH-01,39.20,43.60,3.81,1.433,16.0
+    DH-01,43.60,48.00,4.18,1.231,17.5
+
+    """
+  (centimeters, count, rows) =
+    each((500, "5 bags", five_bags), (2200, "1 bag", first_row), (2199, "2 bags", two_bags))
+  var viewer = sample_viewer(Meters.units(centimeters))
+  expect viewer.text_after("ncs\r").contains("Saved 1 pick in {count} to picks.csv")
+  expect io.read_text("picks.csv") == header + rows
+}
+
+test "no picks make no bags" {
+  run_as_written()
+  var viewer = sample_viewer(5)
+  expect viewer.text_after("s\r").contains("Saved 0 picks in 0 bags to picks.csv")
+  expect io.read_text("picks.csv") == header
+}
+
+test "a bag length changes nothing in the strips or on the page, even after a save" {
+  run_as_written()
+  var plain = Viewer.new(sample_holes()), bagged = sample_viewer(5)
+  for keys in ["", "nc", "]nc", "v", "\r"] {
+    expect bagged.text_after(keys) == plain.text_after(keys)
+  }
+
+  expect bagged.text_after("s\r").contains("Saved 2 picks in 10 bags")
+  for keys in ["z", "v", "x", "\r"] { expect bagged.text_after(keys) == plain.text_after(keys) }
 }

@@ -2,6 +2,7 @@
 import extra/term_ui as ui
 import extra/tui { Run, Style }
 import ./app { App }
+import ./bags { BagLength }
 import ./fields { Field }
 import ./help
 import ./page { Page }
@@ -40,8 +41,8 @@ pub type Screen {
 }
 
 // `list_name` is the file that the app's picks were loaded from.
-pub fn Screen.new(take app: App, list_name: Str? = none) -> Screen {
-  var saver = Saver.new()
+pub fn Screen.new(take app: App, list_name: Str? = none, bag_length: BagLength? = none) -> Screen {
+  var saver = Saver.new(bag_length)
   if list_name is some(name) { saver.remember(name, app.composite) }
   Screen { app, saver }
 }
@@ -128,8 +129,8 @@ fn Screen.save_as(edit self, name: Str) {
     return
   }
 
-  count = @app.composite.picks.list.size.with_noun("pick")
-  @notice = Run { text: "Saved {count} to {name}", style: Style { color: :green } }
+  counts = @saver.describe(@app.composite)
+  @notice = Run { text: "Saved {counts} to {name}", style: Style { color: :green } }
 }
 
 fn show_strips(app: App) {
