@@ -1,7 +1,7 @@
 #!/usr/bin/env python3
 """Runs $PROGRAM on the largest hole: 20 km, with an assay for every centimeter.
 
-It runs once with no picks, and once with a million.
+It runs with no picks and with a million, and then cuts those, and the whole hole, into bags.
 """
 import fcntl
 import os
@@ -82,3 +82,23 @@ run(["--picks", "picks.csv"], [
 with open("picks.csv") as file:
     rows = file.read().splitlines()
 assert len(rows) == 1_000_000 and rows[-1] == "19999.98,19999.99,0.01,1.000,0.0"
+
+run(["--picks", "picks.csv", "--bag-length", "0.1"], [
+    ("", "Composite: 999,999 picks"),
+    ("s\r", "Saved 999,999 picks in 999,999 bags to picks.csv"),
+])
+
+with open("picks.csv") as file:
+    assert file.read().splitlines() == rows
+
+run(["--bag-length", "0.1"], [
+    ("", "#1 19999.99 m 0.900%"),
+    ("csbags.csv\r", "Saved 1 pick in 200,000 bags to bags.csv"),
+])
+
+with open("bags.csv") as file:
+    assert file.read().splitlines()[1:] == [
+        f"{top / 100:.2f},{(top + 10) / 100:.2f},0.10,0.900,0.4" for top in range(0, DEPTH, 10)
+    ]
+
+run(["--picks", "bags.csv"], [("", "Composite: 1 pick, 20000.00 m sampled, 0.900% Cu, 84000.0 kg")])
