@@ -64,6 +64,21 @@ The criteria start as on the screen above, unless you give `--grade`, `--min-len
        DH-02,40.00,64.00,22.12,0.852,92.9
 
 5. To go on with it another day, add `--picks picks.csv` to the command.
+6. If a pick is too much for one bag, add `--bag-length 12` too, and save again. The screen says
+   "Saved 2 picks in 4 bags to picks.csv", and the list has a row for each bag:
+
+       hole,from,to,sampled_m,cu_pct,kg
+       DH-01,26.00,37.00,9.81,1.134,41.2
+       DH-01,37.00,48.00,9.86,1.322,41.4
+       DH-02,40.00,52.00,10.84,1.005,45.5
+       DH-02,52.00,64.00,11.28,0.704,47.3
+
+`--bag-length` is in meters, from 0.10 to 100, with up to 2 decimals. Each pick is cut into the fewest
+bags that are no longer than that, by drilled length. They're all the same length, or **within a
+centimeter of each other** if the pick doesn't divide: 10 m in three bags is 3.33, 3.33 and 3.34 m. A
+bag has the figures that the cursors would show between its depths, and a blank grade if it has no
+sample. The option changes only what's saved. A list of bags loads as the picks that it was cut
+from, so give the option each time, or the next save has a row for each pick again.
 
 The composite's grade is one blend of all the picks. Its mass is the sampled length times
 `--kg-per-m`, rounded down to 0.1 kg. That's 4.2 unless you give it, for half HQ core, and may be
@@ -165,6 +180,9 @@ may have more or less weight than it was given, and a gap may be longer, as said
   portions they came. That blend is just what the tables say of them. Changing the hole, the scale
   or a criterion changes no pick, and picking changes no stretch.
 - **Mass.** A length's mass is its exact product with `--kg-per-m`, rounded down once.
+- **Bags.** Cutting a pick gives no bag longer than the limit, and no fewer bags would do. They
+  follow one another from its top to its bottom, with no gap or overlap. They're equal if its
+  centimeters divide among them, and never differ by more than one.
 - **Saving.** Under a name that it hasn't been told is this run's, a save only ever asks for a new
   file. One that fails doesn't make the name this run's, or count the picks as saved.
 
@@ -188,11 +206,13 @@ tables that don't line up and have gaps:
   three tables from their text to the screen, and checks every row and the summary at each scale and
   after random keys.
 - The composite's line, its marks and its page, with each mass and each rock type's length.
+- That a list has a row for each bag, in order, with its depths, sampled length, grade and mass.
 
-That a saved list loads as the same picks is tested on random picks and hole names. The options, the
-help page, the exit codes, scrolling the page, a list's refusals, which names are this run's and the
-warning at `q` are tested by examples. So is saving on a disk that's full or loses power.
+That a saved list loads as the same picks is tested on random picks and hole names, with and without
+bags. The options, the help page, the exit codes, scrolling the page, a list's refusals, which names
+are this run's, the counts after a save and the warning at `q` are tested by examples. So is saving
+on a disk that's full or loses power, and that `--bag-length` changes neither the strips nor the page.
 
 test/largest.py opens a 20 km hole with two million assays, which takes under two seconds and about
 300 MB. With a million picks it takes about two seconds and 350 MB, and under half a second to
-remove one or to save them.
+remove one or to save them. Picking the whole hole and saving it as 200,000 bags takes about a second.
