@@ -149,9 +149,12 @@ longer than its share, and a sample of ore that was really all lost joins two ru
 
 ## What's proved
 The proofs begin with the rows that were read from the files, and end with the numbers that are
-handed to the drawing code. They say nothing about a call that panics. Where they speak of sampled
-core or ore, they take a run's loss to be spread evenly. If it was really lost in one place, a sample
-may have more or less weight than it was given, and a gap may be longer, as said above.
+to be drawn or saved. **That the right keys and options reach the proved code, and that its answers
+reach the screen and the list, is only tested.** The proofs don't rule out a panic.
+
+Where they speak of sampled core or ore, they take a run's loss to be spread evenly. If it was really
+lost in one place, a sample may have more or less weight than it was given, and a gap may be longer,
+as said above.
 
 - **Tables.** Sorting a table keeps every row. No hole is left out or listed twice, and each
   reaches over all the rows of its three tables.
@@ -167,8 +170,8 @@ may have more or less weight than it was given, and a gap may be longer, as said
 - **Grades.** A blend's grade is the mean weighted by sampled length, rounded down. It lies between
   the lowest and the highest grade that was sampled, whatever is missing, and with no sample
   there's no grade.
-- **Waste.** However the same grades are cut into assays, a stretch between the same two depths has
-  the same waste run.
+- **Waste.** Cutting an assay into shorter ones of the same grade doesn't change the waste run of a
+  stretch between the same two depths.
 - **The viewer** always holds just the stretches that a fresh search of the open hole would find,
   with the current criteria.
 - **The scale.** Zooming, fitting and resizing change no stretch, criterion or cursor, and so not
@@ -179,18 +182,21 @@ may have more or less weight than it was given, and a gap may be longer, as said
   picks. The same centimeters always make the same picks and the same blend, in whatever order or
   portions they came. That blend is just what the tables say of them. Changing the hole, the scale
   or a criterion changes no pick, and picking changes no stretch.
-- **Mass.** A length's mass is its exact product with `--kg-per-m`, rounded down once.
+- **Mass** is a length times the mass of a meter, rounded down once to 0.1 kg. That it's the sampled
+  length is only tested.
 - **Bags.** Cutting a pick gives no bag longer than the limit, and no fewer bags would do. They
   follow one another from its top to its bottom, with no gap or overlap. They're equal if its
   centimeters divide among them, and never differ by more than one.
-- **Saving.** Under a name that it hasn't been told is this run's, a save only ever asks for a new
-  file. One that fails doesn't make the name this run's, or count the picks as saved.
+- **Saving.** The program keeps a record of the names that this run has loaded or saved. Under any
+  other name, a save only tries to make a new file. A save that fails doesn't add its name to the
+  record, or count the picks as saved. Nothing is proved about when a file on that record may be
+  replaced, so the refusal to save over an added column is only tested.
 
 **Checked on every search:** each stretch meets the grade, the minimum length and the waste limit,
 and none overlap. The search itself isn't proved, and would panic sooner than return a bad stretch.
-It's proved that this check passes just what "How it works" calls a stretch, if it ends where an
-assay or a run does. A stretch's blend and its longest run of waste are proved exact, and no stretch
-goes further than the waste limit without ore.
+The check is proved: of the ranges that begin and end where an assay or a run does, it passes just
+those that "How it works" calls a stretch. It's also proved that a stretch's blend and its longest
+run of waste are exact, and that it never goes further than the waste limit without ore.
 
 **Checked at run time:** that a blend is only asked for inside the hole, and that a cursor or a
 criterion is only set to a value in its range.
@@ -209,9 +215,9 @@ tables that don't line up and have gaps:
 - That a list has a row for each bag, in order, with its depths, sampled length, grade and mass.
 
 That a saved list loads as the same picks is tested on random picks and hole names, with and without
-bags. The options, the help page, the exit codes, scrolling the page, a list's refusals, which names
-are this run's, the counts after a save and the warning at `q` are tested by examples. So is saving
-on a disk that's full or loses power, and that `--bag-length` changes neither the strips nor the page.
+bags. The options, the help page, the exit codes, scrolling the page, a list's refusals, the record
+of names, the counts after a save and the warning at `q` are tested by examples. So is saving on a
+disk that's full or loses power, and that `--bag-length` changes neither the strips nor the page.
 
 test/largest.py opens a 20 km hole with two million assays, which takes under two seconds and about
 300 MB. With a million picks it takes about two seconds and 350 MB, and under half a second to
