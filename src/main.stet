@@ -43,7 +43,7 @@ fn load<T: Owned>(file: cli.File, read: fn(Str) -> T fails Problem) -> T {
   }
 }
 
-fn load_app(options: Options) -> App {
+fn load_screen(options: Options) -> Screen {
   rocks = load(options.rocks, sheets.read_rocks)
   grades = load(options.grades, sheets.read_grades)
   recovery = load(options.recovery, sheets.read_recovery)
@@ -60,7 +60,11 @@ fn load_app(options: Options) -> App {
     max_waste: options.max_waste.units,
   }
 
-  App.new(holes, criteria, options.kg_per_m, listed)
+  Screen.new(
+    App.new(holes, criteria, options.kg_per_m, listed),
+    options.picks?.text(),
+    options.bag_length,
+  )
 }
 
 // Takes over the terminal, runs the view until it ends, and then puts the terminal back.
@@ -80,11 +84,10 @@ fn run_on_screen(edit state: Screen) -> ui.Ending {
 
 fn main() -> u8 {
   options = cli.read<Options>("striplog") catch e { return cli.report(e) }
-  loaded = load_app(options) catch problem {
+  var state = load_screen(options) catch problem {
     return io.report(1, "striplog: {system.unquoted_line(problem.message)}")
   }
 
-  var state = Screen.new(loaded, options.picks?.text(), options.bag_length)
   ending = run_on_screen(edit state) catch e {
     return io.report(1, "striplog: can't use the terminal: {e}")
   }

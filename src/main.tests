@@ -2,6 +2,7 @@
 import sockets { FakeSignals }
 import system { FakeDisk, FakeEnv, FakeLog, FakeStdin, FakeStdout }
 import unix { FakeTerminal }
+import ./viewer { Viewer, sample_grades, sample_recovery, sample_rocks, two_picks }
 
 fn disk_with_tables() -> FakeDisk {
   var disk = FakeDisk.new()
@@ -12,7 +13,7 @@ fn disk_with_tables() -> FakeDisk {
 }
 
 with Env = FakeEnv { vars: Map(), arguments: ["rocks.csv", "grades.csv", "recovery.csv"] },
-  Fs, Disk = disk_with_tables(),
+  Fs, Disk, FileInfo, FileControl = disk_with_tables(),
   Log = FakeLog.new(),
   Signals = FakeSignals.new(),
   Stdin = FakeStdin { input: [], stays_open: true },
@@ -153,4 +154,32 @@ test "a bag length may be from 0.1 to 100" {
   Env.arguments += ["--bag-length", each("0.1", "100")]
   Stdin.after(1s, "q")
   expect main() == 0
+}
+
+fn write_tables(rocks: Str, grades: Str, recovery: Str) {
+  io.save("rocks.csv", rocks)
+  io.save("grades.csv", grades)
+  io.save("recovery.csv", recovery)
+}
+
+fn write_sample() { write_tables(sample_rocks, sample_grades, sample_recovery) }
+
+// Loads the files as main does, but needs no terminal, so that several runs can be open at once.
+fn start_run(options: [Text] = []) -> Viewer {
+  Env.arguments = ["rocks.csv", "grades.csv", "recovery.csv"] + options
+  Viewer { screen: load_screen(cli.read<Options>("striplog")), session: ui.Session.new((80, 24)) }
+}
+
+test "a list that was written by hand can be saved over, and so can each name in turn" {
+  run_as_written()
+  write_sample()
+  io.save("picks.csv", "\u{feff}hole,from,to\r\nDH-01,26,48\r\n")
+  var run = start_run(["--picks", "picks.csv"])
+  expect run.text_after("s\r").contains("Saved 1 pick to picks.csv")
+  expect run.text_after("sb.csv\r").contains("Saved 1 pick to b.csv")
+  expect run.text_after("]ncspicks.csv\r").contains("Saved 2 picks to picks.csv")
+  expect run.text_after("sb.csv\r").contains("Saved 2 picks to b.csv")
+  for name in ["picks.csv", "b.csv"] {
+    expect start_run(["--picks", name]).text_after("").contains(two_picks)
+  }
 }

@@ -39,9 +39,9 @@ pub fn holes_from(rocks: Str, grades: Str, recovery: Str) -> List<Hole> {
   )
 }
 
-const sample_rocks: Str = embed "../sample/rocks.csv"
-const sample_grades: Str = embed "../sample/grades.csv"
-const sample_recovery: Str = embed "../sample/recovery.csv"
+pub const sample_rocks: Str = embed "../sample/rocks.csv"
+pub const sample_grades: Str = embed "../sample/grades.csv"
+pub const sample_recovery: Str = embed "../sample/recovery.csv"
 
 pub fn sample_holes() -> List<Hole> { holes_from(sample_rocks, sample_grades, sample_recovery) }
 
