@@ -183,3 +183,79 @@ test "a list that was written by hand can be saved over, and so can each name in
     expect start_run(["--picks", name]).text_after("").contains(two_picks)
   }
 }
+
+const has_changed = "Not saved: the file has changed, so save under another name"
+
+test "a save doesn't wipe a pick that another run saved" {
+  run_as_written()
+  write_sample()
+  _ = start_run().text_after("nc]ncs\r")
+  var first = start_run(["--picks", "picks.csv"]), second = start_run(["--picks", "picks.csv"])
+  three_picks = """
+    hole,from,to,sampled_m,cu_pct,kg
+    DH-01,26.00,48.00,19.67,1.228,82.6
+    DH-01,92.00,104.00,11.85,0.576,49.7
+    DH-02,40.00,64.00,22.12,0.852,92.9
+
+    """
+
+  expect first.text_after("nncs\r").contains("Saved 3 picks to picks.csv")
+  expect io.read_text("picks.csv") == three_picks
+  for _ in 0..2 {
+    screen = second.text_after("s\r")
+    expect io.read_text("picks.csv") == three_picks
+    expect screen.contains("{has_changed} (picks.csv)")
+  }
+
+  expect first.text_after("s\r").contains("Saved 3 picks to picks.csv")
+  expect io.read_text("picks.csv") == three_picks
+}
+
+test "a note at the end of a row stays, and the picks can be saved under another name" {
+  run_as_written()
+  write_sample()
+  var run = start_run()
+  _ = run.press("ncs\r")
+  noted = io.read_text("picks.csv").replace("82.6", "82.6,send to lab B")
+  io.save("picks.csv", noted)
+
+  screen = run.text_after("]ncs\r")
+  expect io.read_text("picks.csv") == noted
+  expect screen.contains(has_changed) and screen.contains(two_picks) and not run.quits_at_once()
+  expect run.text_after("sother.csv\r").contains("Saved 2 picks to other.csv")
+  expect run.quits_at_once()
+}
+
+test "a changed list isn't replaced until it's put back or deleted" {
+  run_as_written()
+  write_sample()
+  var run = start_run()
+  _ = run.press("ncs\r")
+  saved = io.read_text("picks.csv")
+  changed = each(
+    saved.replace("kg", "kg,kg").replace("82.6", "82.6,79.3"),
+    saved.replace("82.6", "79.3"),
+    saved + "Check before cutting\n",
+    Text(""),
+  )
+  io.save("picks.csv", changed)
+
+  screen = run.text_after("s\r")
+  expect io.read_text("picks.csv") == changed and screen.contains(has_changed)
+
+  if each(true, false) { io.save("picks.csv", saved) } else { io.remove("picks.csv") }
+  expect run.text_after("s\r").contains("Saved 1 pick to picks.csv")
+  expect io.read_text("picks.csv") == saved
+}
+
+test "a hole column that was added to a list with none stays" {
+  run_as_written()
+  write_tables("from,to,rock\n0,12,A", "from,to,cu\n0,12,1", "from,to,recovered\n0,12,12")
+  var run = start_run()
+  _ = run.press("cs\r")
+  named = io.read_text("picks.csv").replace("kg", "kg,hole").replace("50.4", "50.4,DH-07")
+  io.save("picks.csv", named)
+
+  screen = run.text_after("s\r")
+  expect io.read_text("picks.csv") == named and screen.contains(has_changed)
+}
