@@ -1,8 +1,10 @@
 // These tests run the real main on a fake terminal. Time is simulated, so waiting takes no time.
+import random { Rng }
 import sockets { FakeSignals }
 import system { FakeDisk, FakeEnv, FakeLog, FakeStdin, FakeStdout }
 import unix { FakeTerminal }
-import ./viewer { Viewer, sample_grades, sample_recovery, sample_rocks, two_picks }
+import ./model { pick }
+import ./viewer { Viewer, between, sample_grades, sample_recovery, sample_rocks, two_picks }
 
 fn disk_with_tables() -> FakeDisk {
   var disk = FakeDisk.new()
@@ -258,4 +260,70 @@ test "a hole column that was added to a list with none stays" {
 
   screen = run.text_after("s\r")
   expect io.read_text("picks.csv") == named and screen.contains(has_changed)
+}
+
+// `seen` has what was on the disk when the run last loaded or saved each name.
+data Run { viewer: Viewer, seen: Map<Text, List<u8>> = Map() }
+
+type Step = save | reopen | change | put_back | remove
+
+// Some changes leave a good list, and even one with the same picks, the same size or both.
+fn changed_somehow(edit rng: Rng, contents: [u8]) -> List<u8> {
+  at = rng.below(contents.size + 1)
+  typed: List<u8> = [pick(edit rng, "07,K \n".bytes + [0xf3])]
+  pick(edit rng, [
+    concat([contents[..at], typed, contents[at..]]),
+    concat([contents[..at], typed, contents[min(at + 1, contents.size)..]]),
+    concat([contents, typed]),
+    concat([contents[..at]]),
+    concat(["\u{feff}", contents]),
+    contents.replace("\n", "\r\n"),
+    contents.upper_ascii(),
+  ])
+}
+
+// Picks a meter, saves, and checks the screen and every file.
+fn Run.check_save(edit self, name: Str, depth: Int) {
+  var files = copy Fs.files
+  is_unchanged = not files.has(name) or files.get(name) == @seen.get(name)
+  screen = @viewer.text_after(between(depth, depth + 1) + "cs{name}\r")
+  if is_unchanged {
+    expect screen.contains("Saved ")
+    files[name] = io.read("./{name}")
+    @seen[name] = files[name]
+  } else {
+    expect screen.contains(
+      if @seen.has(name) { has_changed } else { "Not saved: that file exists" }
+    )
+  }
+
+  expect Fs.files == files
+}
+
+test "whatever runs and editors do, a save replaces just the bytes that its run last saw" (
+  seed: u32,
+) {
+  run_as_written()
+  var rng = random.new(seed), versions = List<List<u8>>()
+  var runs: List<Run> = [Run { viewer: start_run() }, Run { viewer: start_run() }]
+  for _ in 0..60 {
+    name = pick<Text>(edit rng, ["a.csv", "b.csv"])
+    edit run = runs[rng.below(runs.size)]
+    contents = copy Fs.files.get(name) else {
+      run.check_save(name, rng.below(12))
+      continue
+    }
+
+    versions.push(contents)
+    match pick(edit rng, Step.all[..] + [Step.save, :save, :reopen]) {
+      :save => run.check_save(name, rng.below(12))
+      :reopen => {
+        viewer = start_run(["--picks", name]) catch Problem(_) { continue }
+        run = Run { viewer, seen: Map.of_pairs([(name, contents)]) }
+      }
+      :change => io.save("./{name}", changed_somehow(edit rng, contents))
+      :put_back => io.save("./{name}", pick(edit rng, versions.last_items(6)))
+      :remove => io.remove("./{name}")
+    }
+  }
 }
