@@ -24,9 +24,9 @@
    come from rounded figures.
 10. Picks outlast any change of hole, scale or criteria, and never affect a stretch.
 11. Saving a list and loading it with the same tables gives the same composite.
-12. A save replaces a file only if this run loaded or saved it as a list, under that same name, and
-    nobody has since added a column that a list can't have. It writes the whole file or changes
-    nothing, and the picks stay either way.
+12. A save never destroys anything that was written to the file since this run last loaded or saved
+    it. It replaces a file only if that holds exactly the bytes that this run last loaded or saved
+    under that name. It writes the whole file or changes nothing, and the picks stay either way.
 13. `q` never quits without a warning while the composite differs from the one last loaded or saved.
 14. No bag is longer than `--bag-length`, and no pick is cut into more bags than that takes.
 15. `--bag-length` changes no pick and no stretch, and no figure in the strips or on the page of picks.
@@ -68,7 +68,8 @@
 - A cut between two bags is where equal bags would put it, with its depth rounded down to the
   centimeter.
 - The warning at `q` goes by the picks alone. A list that was loaded and not changed counts as saved,
-  even if `--bag-length` would cut it another way.
+  even if `--bag-length` would cut it another way, or the file has since changed or gone.
+- A save over a changed file is refused even if that holds just what the save would write.
 - The page of picks gives its lost, unassayed and unlogged lengths even if they're 0. Rock types of
   the same length go by the first pick that has them, and depths with no rock type come last.
 - A long name wraps on the page. `x` and Enter do nothing while the chosen pick is off the screen.

@@ -85,9 +85,15 @@ The composite's grade is one blend of all the picks. Its mass is the sampled len
 above 0 and up to 100, with 2 decimals. **Mass leaves out unassayed core,** and unlogged depths too,
 so the trays may hold more than it says.
 
-A save writes the whole file or changes nothing. It replaces a file only if this run loaded or saved
-a list under that same name, and the file still has only a list's columns. If there are unsaved
-picks, `q` warns, and a second `q` quits. Ctrl-C quits at once.
+A save writes the whole file or changes nothing. It replaces a file only if that holds exactly the
+bytes that this run last loaded or saved under that name. If a person or another run has changed it,
+the file and your picks stay as they are, and you can save under another name. A file that was put
+back may be replaced, and one that was deleted is written anew. **Changes made before a list was
+loaded aren't protected,** so masses that were typed into `kg` then give way to the estimates. Runs
+on one machine take turns to save, but other programs don't, so a write of theirs in the instant
+before the new list takes its place can still be lost.
+
+If there are unsaved picks, `q` warns, and a second `q` quits. Ctrl-C quits at once.
 
 A list's hole, `from` and `to` columns are read like a table's, and it has a hole column just when
 the tables do. `sampled_m`, `cu_pct` and `kg` are optional and ignored, since the figures come from
@@ -190,7 +196,7 @@ as said above.
 - **Saving.** The program keeps a record of the names that this run has loaded or saved. Under any
   other name, a save only tries to make a new file. A save that fails doesn't add its name to the
   record, or count the picks as saved. Nothing is proved about when a file on that record may be
-  replaced, so the refusal to save over an added column is only tested.
+  replaced, so the refusal to save over a changed file is only tested.
 
 **Checked on every search:** each stretch meets the grade, the minimum length and the waste limit,
 and none overlap. The search itself isn't proved, and would panic sooner than return a bad stretch.

@@ -96,11 +96,6 @@ fn read_header(text: Str) -> Header {
   header
 }
 
-pub fn has_list_header(contents: [u8]) -> Bool {
-  _ = read_header(contents.utf8_lossy()) catch _ { return false }
-  true
-}
-
 fn picks_of(rows: [Row]) -> Picks {
   sorted = rows.sorted_by(row => (row.range.hole, row.range.span.top))
   var joined = Picks.new()

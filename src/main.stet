@@ -12,6 +12,7 @@ import ./app { App }
 import ./bags { BagLength }
 import ./lists
 import ./picks { Picks }
+import ./saving { ListFile }
 import ./sheets { Problem }
 import ./stretches { Criteria }
 import ./units { ChosenMeters, ChosenPercent, KgPerMeter }
@@ -48,10 +49,12 @@ fn load_screen(options: Options) -> Screen {
   grades = load(options.grades, sheets.read_grades)
   recovery = load(options.recovery, sheets.read_recovery)
   holes = sheets.holes_of(rocks, grades, recovery)
-  listed = if options.picks is some(file) {
-    load(file, text => lists.read(text, holes))
+
+  // A save is compared with the very text that the picks came from, and not with a second reading.
+  (listed, list_file) = if options.picks is some(file) {
+    load(file, text => (lists.read(text, holes), some(ListFile { name: file.text(), text })))
   } else {
-    Picks.new()
+    (Picks.new(), none)
   }
 
   criteria = Criteria {
@@ -60,11 +63,7 @@ fn load_screen(options: Options) -> Screen {
     max_waste: options.max_waste.units,
   }
 
-  Screen.new(
-    App.new(holes, criteria, options.kg_per_m, listed),
-    options.picks?.text(),
-    options.bag_length,
-  )
+  Screen.new(App.new(holes, criteria, options.kg_per_m, listed), list_file, options.bag_length)
 }
 
 // Takes over the terminal, runs the view until it ends, and then puts the terminal back.

@@ -1,4 +1,4 @@
-// Saves the list of picks, and remembers which files it may replace.
+// Saves the list of picks, and remembers what it may replace.
 import io
 import system
 import ./bags { BagLength }
@@ -7,21 +7,24 @@ import ./lists
 import ./picks { Picks }
 import ./sheets { Problem }
 
-// `own_names` are those under which this run has loaded or saved a list. `last_picks` are
-// what it loaded or saved most recently.
+// A list as it was loaded or saved. `text` is the whole file, byte for byte.
+pub data ListFile { name: Text, text: Text }
+
+// `seen` has the text that this run last loaded or saved under each name. `last_picks` are those in
+// the most recent of them.
 pub type Saver {
   bag_length: BagLength?,
-  own_names: Set<Text> = Set(),
+  seen: Map<Text, Frozen<Text>> = Map(),
   pub readonly last_name: Text = "picks.csv",
   last_picks: Frozen<Picks> = Frozen.of(Picks.new()),
 }
 
 pub fn Saver.new(bag_length: BagLength?) -> Saver { Saver { bag_length } }
 
-// Call this once the list has been loaded or saved under that name.
-pub fn Saver.remember(edit self, name: Str, composite: Composite) {
-  _ = @own_names.add(name)
-  @last_name = name
+// Call this once the list has been loaded or saved.
+pub fn Saver.remember(edit self, take file: ListFile, composite: Composite) {
+  @seen[file.name] = Frozen.of(take file.text)
+  @last_name = file.name
   @last_picks = composite.picks
 }
 
@@ -30,7 +33,7 @@ pub fn Saver.is_up_to_date(self, composite: Composite) -> Bool { @last_picks == 
 pub fn Saver.save(edit self, name: Str, composite: Composite) {
   // Only `replace_list` can write over a file.
   claim never uses files except [io.save_new, replace_list]
-  claim if not (old @own_names).has(name) { replace_list never called }
+  claim if not (old @seen).has(name) { replace_list never called }
 
   // A save that fails neither makes the name this run's own nor counts the picks as saved.
   claim if fails { identical(self, old self) }
@@ -40,12 +43,16 @@ pub fn Saver.save(edit self, name: Str, composite: Composite) {
   path = system.any_path(name)
   text = lists.write(composite, @bag_length)
   {
-    if @own_names.has(name) { replace_list(path, text) } else { io.save_new(path, text) }
+    if @seen.get(name) is some(seen) {
+      replace_list(path, seen.value, text)
+    } else {
+      io.save_new(path, text)
+    }
   } catch io.Error(e) {
     fail Problem { message: why_not(e) }
   }
 
-  @remember(name, composite)
+  @remember(ListFile { name, text }, composite)
 }
 
 // Says what a saved list of the composite holds, as in "2 picks in 4 bags".
@@ -56,11 +63,12 @@ pub fn Saver.describe(self, composite: Composite) -> Text {
   "{pick_count} in {bag_count}"
 }
 
-// Somebody may have added notes to the file, or put another in its place, since this run saw it.
-fn replace_list(path: Path, text: Str) {
+// There's no telling which changes matter to whoever made them, so any at all stops the save. Saves
+// take turns in `io.update`, so another run's can't come between the comparison and the write.
+fn replace_list(path: Path, seen: Str, text: Str) {
   io.update(path, contents => {
-    if contents is some(current) and not lists.has_list_header(current) {
-      fail Problem { message: "that file's columns are no longer those of a list" }
+    if contents is some(current) and current != seen.bytes {
+      fail Problem { message: "the file has changed, so save under another name" }
     }
 
     copy text.bytes

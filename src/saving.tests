@@ -50,9 +50,10 @@ test "the last name is offered, and any that this run saved can be replaced" {
 
 test "a list that was loaded can be replaced, even if it has since been removed" {
   run_as_written()
-  if each(true, false) { io.save("old.csv", "BHID;From;To\n") }
+  loaded = ListFile { name: "old.csv", text: "BHID;From;To\n" }
+  if each(true, false) { io.save("old.csv", loaded.text) }
   var viewer = Viewer.new(sample_holes())
-  viewer.screen = Screen.new(App.new(sample_holes(), default_criteria), list_name: "old.csv")
+  viewer.screen = Screen.new(App.new(sample_holes(), default_criteria), loaded)
   expect viewer.text_after("ncs\r").contains("Saved 1 pick to old.csv")
   expect io.read_text("old.csv") == header + first_row
 }
@@ -91,7 +92,7 @@ test "notes that were added to a saved list aren't destroyed" {
   _ = viewer.press("ncs\r")
   changed = each("hole,from,to,note\nDH-01,26,48,tray 9 is wet\n", grades, "Call the shed.")
   io.save("picks.csv", changed)
-  expect viewer.text_after("]ncs\r").contains("Not saved: that file's columns are no longer")
+  expect viewer.text_after("]ncs\r").contains("Not saved: the file has changed")
   expect io.read_text("picks.csv") == changed
 }
 

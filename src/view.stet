@@ -7,7 +7,7 @@ import ./fields { Field }
 import ./help
 import ./page { Page }
 import ./prompt { Prompt }
-import ./saving { Saver }
+import ./saving { ListFile, Saver }
 import ./strips
 import ./summary
 import ./units { meters, percent }
@@ -40,10 +40,14 @@ pub type Screen {
   is_warning: Bool = false,  // whether the last key was a q that found unsaved picks
 }
 
-// `list_name` is the file that the app's picks were loaded from.
-pub fn Screen.new(take app: App, list_name: Str? = none, bag_length: BagLength? = none) -> Screen {
+// `loaded` is the file that the app's picks were loaded from.
+pub fn Screen.new(
+  take app: App,
+  take loaded: ListFile? = none,
+  bag_length: BagLength? = none,
+) -> Screen {
   var saver = Saver.new(bag_length)
-  if list_name is some(name) { saver.remember(name, app.composite) }
+  if take loaded is some(file) { saver.remember(file, app.composite) }
   Screen { app, saver }
 }
 
