@@ -2,6 +2,7 @@
 import random { Rng }
 import sockets { FakeSignals }
 import system { FakeDisk, FakeEnv, FakeLog, FakeStdin, FakeStdout }
+import tasks
 import unix { FakeTerminal }
 import ./model { pick }
 import ./viewer { Viewer, between, sample_grades, sample_recovery, sample_rocks, two_picks }
@@ -326,4 +327,27 @@ test "whatever runs and editors do, a save replaces just the bytes that its run 
       :remove => io.remove("./{name}")
     }
   }
+}
+
+// Opens the list, adds a meter, and waits for the others to have done so too before it saves.
+fn saves_a_meter(depth: Int) -> Bool {
+  var run = start_run(["--picks", "picks.csv"])
+  _ = run.press(between(depth, depth + 1) + "c")
+  _ = tasks.sleep(1h)
+  screen = run.text_after("s\r")
+  expect screen.contains("Saved 1 pick to picks.csv") or screen.contains(has_changed)
+  screen.contains("Saved")
+}
+
+test "of three runs that save one list at the same time, just one replaces it" {
+  io.save("picks.csv", "from,to\n")
+  (first, second, third) = simulate(
+    only: [],
+    () => tasks.all(() => saves_a_meter(0), () => saves_a_meter(1), () => saves_a_meter(2)),
+  )
+  saved = [first, second, third]
+  expect saved.count(is_saved => is_saved) == 1
+  depth = saved.find(true) else panic("one of them saved")
+  expect io.read_text("picks.csv")
+    == "from,to,sampled_m,cu_pct,kg\n{depth}.00,{depth + 1}.00,1.00,0.100,4.2\n"
 }
