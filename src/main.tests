@@ -351,3 +351,14 @@ test "of three runs that save one list at the same time, just one replaces it" {
   expect io.read_text("picks.csv")
     == "from,to,sampled_m,cu_pct,kg\n{depth}.00,{depth + 1}.00,1.00,0.100,4.2\n"
 }
+
+test "a list that has a heading twice is refused" {
+  run_as_written()
+  write_sample()
+  (headings, name) = each(("sampled_m,cu_pct,kg,kg", "kg"), ("cu_pct,Cu_pct", "cu_pct"))
+  io.save("picks.csv", "hole,from,to,{headings}\n")
+  Env.arguments += ["--picks", "picks.csv"]
+  Stdin.after(1s, "q")
+  expect main() == 1 and Stdout.out.is_empty()
+  expect Log.lines == ["striplog: picks.csv: the header has more than one {name} column"]
+}
