@@ -87,7 +87,7 @@ const notes: List<Text> = ["", "", "", "12", "1,5", "soft; wet; red", "a|b", "a\
 // A file's hole column is the first of these that it has, so later ones may be other columns.
 const hole_headings: List<Text> = ["hole", "hole_id", "holeid", "bhid", "dhid"]
 
-fn in_any_case(edit rng: Rng, heading: Str) -> Text {
+pub fn in_any_case(edit rng: Rng, heading: Str) -> Text {
   pick(edit rng, [Text(heading), heading.upper_ascii(), heading[..1].upper_ascii() + heading[1..]])
 }
 

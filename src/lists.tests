@@ -1,5 +1,5 @@
 import random
-import ./exports { decimal }
+import ./exports { decimal, in_any_case }
 import ./model { Model, Picked, Tables }
 import ./spans { Span }
 import ./viewer { banded_hole, holes_from, rich_and_poor_holes, sample_holes }
@@ -51,6 +51,24 @@ test "any other column is refused by name" {
     each(("cu", `"cu"`), ("Sample,kg,cu", `"Sample" or "cu"`), ("bhid", `"bhid"`), ("", `""`))
   expect problem_with("hole,from,to,{headings}")
     == "a list of picks can't have a column headed {named}"
+}
+
+test "a list's headings may be in any order and any case, but none may be there twice" (seed: u32) {
+  var rng = random.new(seed)
+  var names: List<Text> = [model.pick<Text>(edit rng, ["hole", "hole_id", "bhid"]), "from", "to"]
+  for figure in ["sampled_m", "cu_pct", "kg"] {
+    if rng.below(3) > 0 { names.push(figure) }
+  }
+
+  repeated = model.pick(edit rng, names)
+  is_repeated = each(false, true)
+  if is_repeated { names.push(repeated) }
+  rng.shuffle(edit names)
+
+  separator = model.pick<Text>(edit rng, [",", ";", "\t", "|"])
+  header = names.map(name => in_any_case(edit rng, name)).join(separator)
+  expect problem_with(header)
+    == if is_repeated { "the header has more than one {repeated} column" } else { "" }
 }
 
 test "a list needs its depths, and a hole column just when the tables have one" {
