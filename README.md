@@ -97,8 +97,9 @@ If there are unsaved picks, `q` warns, and a second `q` quits. Ctrl-C quits at o
 
 A list's hole, `from` and `to` columns are read like a table's, and it has a hole column just when
 the tables do. `sampled_m`, `cu_pct` and `kg` are optional and ignored, since the figures come from
-today's tables. Any other column is refused, so keep notes in another file. An unknown hole, depths
-outside the hole and rows that overlap are refused with their line.
+today's tables. Any other column is refused, so keep notes in another file. So is a heading that's
+there twice, in any letter case. An unknown hole, depths outside the hole and rows that overlap are
+refused with their line.
 
 ## The tables
 Each is a CSV file in UTF-8 with a header, and has intervals of its own.

@@ -80,7 +80,7 @@ pub fn read(text: Str, holes: [Hole]) -> Picks {
 
 // A file with any other column may be a table or somebody's notes, which a save would destroy.
 fn read_header(text: Str) -> Header {
-  header = sheets.read_header(text, depth_headings)
+  header = sheets.read_header(text, depth_headings, optional: figure_headings)
   var others = List<Text>()
   for at, heading in header.headings {
     name = heading.lower_ascii()

@@ -71,6 +71,10 @@ test "a list's headings may be in any order and any case, but none may be there 
     == if is_repeated { "the header has more than one {repeated} column" } else { "" }
 }
 
+test "a repeated figure is named even if there are other columns too" {
+  expect problem_with("hole,from,to,note,kg,KG") == "the header has more than one kg column"
+}
+
 test "a list needs its depths, and a hole column just when the tables have one" {
   expect problem_with("") == "the header has no from column (it needs from and to)"
   expect problem_with("from,to") == "the header has no hole column, but the tables have one"

@@ -218,13 +218,13 @@ fn read_headings(text: Str, separator: csv.Separator) -> List<Text> {
   if next_row(edit reader) { reader.row.map(cell => Text(cell.trim())) } else { [] }
 }
 
-// `needed` begins with from and to.
-pub fn read_header(text: Str, needed: [Str]) -> Header {
+// `needed` begins with from and to. An `optional` column may be missing, but can't be there twice.
+pub fn read_header(text: Str, needed: [Str], optional: [Str] = []) -> Header {
   separator = separator_of(text, needed)
   headings = read_headings(text, separator)
   names = headings.map(heading => heading.lower_ascii())
   hole = hole_headings.first_where(name => names.has(name)) else "hole"
-  for name in [hole] + needed {
+  for name in [hole] + needed + optional {
     if names.count(each => each == name) > 1 {
       fail Problem { message: "the header has more than one {name} column" }
     }
