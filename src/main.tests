@@ -362,3 +362,44 @@ test "a list that has a heading twice is refused" {
   expect main() == 1 and Stdout.out.is_empty()
   expect Log.lines == ["striplog: picks.csv: the header has more than one {name} column"]
 }
+
+// The assays are 0.6% over 0-3 and 6-12, and 0% over 3-6. The names are those of the rocks and the
+// recovery, of the two rich assays, and of the poor one.
+fn write_hole_spelled(logged: Str, rich: Str, poor: Str) {
+  write_tables(
+    "hole,from,to,rock\n{logged},0,12,X",
+    "hole,from,to,cu\n{rich},0,3,0.6\n{poor},3,6,0\n{rich},6,12,0.6",
+    "hole,from,to,recovered\n{logged},0,12,12",
+  )
+}
+
+test "hole names that differ only in letter case are refused, with a place for each" {
+  run_as_written()
+  (rich, line) = each(("DH-01", 3), ("dh-01", 2))
+  write_hole_spelled("DH-01", rich, "dh-01")
+  Stdin.after(1s, "q")
+  expect main() == 1 and Stdout.out.is_empty()
+  expect Log.lines == [
+    "striplog: the hole names \"DH-01\" (rocks.csv, line 2) and \"dh-01\" (grades.csv, line {line}) differ only in letter case",
+  ]
+}
+
+test "a hole that's spelled one way is shown and saved that way" {
+  run_as_written()
+  name = each("DH-01", "dh-01")
+  write_hole_spelled(name, name, name)
+  var run = start_run()
+  screen = run.text_after("")
+  expect screen.starts_with("{name}  0.00–12.00 m") and screen.contains("blends to 0.450%")
+  expect screen.contains("1 stretch with")
+  _ = run.press("ncs\r")
+  expect io.read_text("picks.csv").lines()[1..] == ["{name},6.00,12.00,6.00,0.600,25.2"]
+}
+
+test "any other slip in a name makes another hole" {
+  run_as_written()
+  write_hole_spelled("DH-01", "DH-01", "DH01")
+  var run = start_run()
+  expect run.text_after("").starts_with("DH-01 (1 of 2)")
+  expect run.text_after("]").starts_with("DH01 (2 of 2)")
+}
