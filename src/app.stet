@@ -2,7 +2,7 @@
 import ./composite { Composite }
 import ./cursors { Cursors, Direction }
 import ./fields { Field }
-import ./holes { Hole }
+import ./holes { Hole, have_distinct_names }
 import ./picks { Pick, Picks }
 import ./search { find_stretches }
 import ./spans { Span }
@@ -44,6 +44,7 @@ pub fn App.new(
   take picks: Picks = Picks.new(),
 ) -> App {
   require holes.size > 0
+  proved require have_distinct_names(holes)
   claim result.holes.value == holes and result.hole_index == 0 and result.criteria == criteria
 
   rock_numbers = Frozen.of(number_rocks(holes))

@@ -1,4 +1,5 @@
 // A drill hole, with its three tables lined up.
+import unicode
 import ./blends { Blend }
 import ./pieces { Piece, align, covers, in_order, is_cut_from, is_possible }
 import ./spans { Span }
@@ -49,6 +50,15 @@ pub fn Hole.new(
 
 // Tables with no hole column make one hole, which has no name.
 pub fn Hole.has_name(self) -> Bool { not @name.is_empty() }
+
+// No two of the holes have the same name, or names that differ only in letter case.
+pub spec fn have_distinct_names(holes: [Hole]) -> Bool {
+  every i in 0..holes.size {
+    every j in 0..i {
+      unicode.fold_full(holes[i].name) != unicode.fold_full(holes[j].name)
+    }
+  }
+}
 
 // Its time depends on the pieces in the span, and not on the whole hole.
 pub fn Hole.blend(self, span: Span) -> Blend {

@@ -1,6 +1,6 @@
 // Reads the three CSV files, each of which may cover several holes.
 import csv
-import ./holes { Hole }
+import ./holes { Hole, have_distinct_names }
 import ./spans { Span }
 import ./tables { Interval, Table }
 import ./units { Depth, Grade, Length, meters }
@@ -96,6 +96,8 @@ pub fn holes_of(rocks: Sheet<Text>, grades: Sheet<Grade>, recovery: Sheet<Length
       every j in 0..i { result[i].name != result[j].name }
     }
   }
+
+  claim if succeeds { have_distinct_names(result) }
 
   names = Set.of(rocks.by_hole.keys() + grades.by_hole.keys() + recovery.by_hole.keys())
   if names.is_empty() {
