@@ -30,6 +30,7 @@
 13. `q` never quits without a warning while the composite differs from the one last loaded or saved.
 14. No bag is longer than `--bag-length`, and no pick is cut into more bags than that takes.
 15. `--bag-length` changes no pick and no stretch, and no figure in the strips or on the page of picks.
+16. No two holes that open together have names that differ only in letter case.
 
 ## Other rules
 - Grades are shown to 3 decimals, rounded down. The chosen grade has at most 3.
@@ -46,7 +47,10 @@
   can't begin or end in it.
 - A bar is yellow at or above the chosen grade, and blue below it. The strip's full width is a
   round grade of at least three times the hole's mean, up to 100%.
-- Column names may be in any case. The names of holes and rock types have to match exactly.
+- Column names may be in any case. Rock types, and the holes' names in a list, have to match exactly.
+- Letter case in a hole's name is Unicode's, so `PEÑA` clashes with `Peña`, and `GROSS` with `Groß`.
+  Turkish `İ` and `ı` don't count as cases of `i`. Only the first clash is reported, with the first
+  place that each spelling appears, going through the rocks, the grades and then the recovery.
 - Cells may be separated by commas, semicolons, tabs or bars, and the header decides which. Each row
   needs as many cells as the header. A decimal mark is always a point.
 - A number may have a sign or an exponent, so `1e2` is 100 and `-0` is 0.

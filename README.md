@@ -126,6 +126,11 @@ any letter case: `hole`, `hole_id`, `holeid`, `bhid`, `dhid`. Each file may use 
 **Any other heading is ignored,** so three files headed `Drillhole` are lined up as one hole, even if
 they name three different ones.
 
+If two hole names differ only in letter case, such as `DH-01` and `dh-01`, the tables are refused,
+with a file and a line for each spelling. Names are shown and saved as they're written. **Any other
+slip, such as `DH01`, still makes a separate hole.** Its rows are then missing from the hole that was
+meant, so poor rock can be outlined there as unassayed core. Check the number of holes in the title.
+
 A quoted cell may span lines, but two ditto marks (`"`) make such a cell too, and would hide the rows
 that it covers. So the file is refused if a later line that the cell reaches, cut at each separator
 with no regard to quotes, has numbers under both `from` and `to`. A real note can look like that, as

@@ -7,7 +7,7 @@ pub data NamedTables { name: Text, tables: Tables }
 
 // One hole may have no name, and its files then have no hole column.
 pub fn random_holes(edit rng: Rng, length: Int) -> List<NamedTables> {
-  names: List<List<Text>> = [[""], ["DH 1"], ["DH-2", "dh-2"], ["7", "07", "North, old"]]
+  names: List<List<Text>> = [[""], ["DH 1"], ["DH-2", "dh2"], ["7", "07", "North, old"]]
   pick(edit rng, names).map(name => NamedTables { name, tables: Tables.random(edit rng, length) })
 }
 

@@ -48,7 +48,8 @@ fn load_screen(options: Options) -> Screen {
   rocks = load(options.rocks, sheets.read_rocks)
   grades = load(options.grades, sheets.read_grades)
   recovery = load(options.recovery, sheets.read_recovery)
-  holes = sheets.holes_of(rocks, grades, recovery)
+  files = [options.rocks.text(), options.grades.text(), options.recovery.text()]
+  holes = sheets.holes_of(rocks, grades, recovery, files)
 
   // A save is compared with the very text that the picks came from, and not with a second reading.
   (listed, list_file) = if options.picks is some(file) {

@@ -7,22 +7,17 @@ import ./exports { NamedTables, decimal, exports_of, random_holes }
 import ./model { Model, Picked, pick, random_criteria }
 import ./pictures { Expected, composite_line, scale_of }
 import ./search { find_stretches }
-import ./sheets
 import ./stretches { Criteria }
 import ./units
 import ./view { Screen }
-import ./viewer { Viewer }
+import ./viewer { Viewer, holes_from }
 
 // Returns the viewer, and the holes in the order that the rocks' file first names them.
 fn open_random_holes(edit rng: Rng, criteria: Criteria) -> (Viewer, List<NamedTables>) {
   holes = random_holes(edit rng, 60 + rng.below(400))
   files = exports_of(edit rng, holes)
   texts = files.map(export => export.write(edit rng).0)
-  loaded = sheets.holes_of(
-    sheets.read_rocks(texts[0]),
-    sheets.read_grades(texts[1]),
-    sheets.read_recovery(texts[2]),
-  )
+  loaded = holes_from(texts[0], texts[1], texts[2])
   viewer = Viewer {
     screen: Screen.new(App.new(loaded, criteria)),
     session: ui.Session.new(random_size(edit rng)),

@@ -1,5 +1,6 @@
 // Reads the three CSV files, each of which may cover several holes.
 import csv
+import unicode
 import ./holes { Hole, have_distinct_names }
 import ./spans { Span }
 import ./tables { Interval, Table }
@@ -9,7 +10,9 @@ import ./units { Depth, Grade, Length, meters }
 pub data Problem { message: Text }
 
 // A file's table for each hole. A file with no hole column has one hole, whose name is empty.
-pub type Sheet<T> { by_hole: Map<Text, Table<T>> }
+pub type Sheet<T> { by_hole: Map<Text, HoleRows<T>> }
+
+data HoleRows<T> { first_line: Size, table: Table<T> }
 
 data Row<T> { line: Size, interval: Interval<T> }
 
@@ -73,8 +76,14 @@ fn core_of(recovered: Length, run: Span) -> Length {
   min(recovered, run.length())
 }
 
-// Returns every hole that any file names, in the order that they first appear.
-pub fn holes_of(rocks: Sheet<Text>, grades: Sheet<Grade>, recovery: Sheet<Length>) -> List<Hole> {
+// Returns every hole that any file names, in the order that they first appear. `files` has the
+// names of the three files, for a message.
+pub fn holes_of(
+  rocks: Sheet<Text>,
+  grades: Sheet<Grade>,
+  recovery: Sheet<Length>,
+  files: [Str; 3],
+) -> List<Hole> {
   // Each hole has its own three tables, and none is left out or listed twice.
   claim if succeeds {
     every hole in result {
@@ -99,7 +108,7 @@ pub fn holes_of(rocks: Sheet<Text>, grades: Sheet<Grade>, recovery: Sheet<Length
 
   claim if succeeds { have_distinct_names(result) }
 
-  names = Set.of(rocks.by_hole.keys() + grades.by_hole.keys() + recovery.by_hole.keys())
+  names = Set.of(rocks.by_hole.keys() + grades.by_hole.keys() + recovery.by_hole.keys()).keys()
   if names.is_empty() {
     fail Problem { message: "none of the three files has any rows" }
   }
@@ -108,12 +117,59 @@ pub fn holes_of(rocks: Sheet<Text>, grades: Sheet<Grade>, recovery: Sheet<Length
     fail Problem { message: "either all three files need a hole column, or none may have one" }
   }
 
+  // A row under the wrong spelling would be missing from its hole, and poor rock could be outlined.
+  if same_but_for_case(names) is some(pair) {
+    spellings = [pair.0, pair.1].map(name => {
+      lines = [rocks.first_line(name), grades.first_line(name), recovery.first_line(name)]
+      "\"{name}\" ({first_place(files, lines)})"
+    })
+
+    fail Problem { message: "the hole names {spellings.join(" and ")} differ only in letter case" }
+  }
+
   names.map(
     name => Hole.new(name, rocks.table_for(name), grades.table_for(name), recovery.table_for(name))
   )
 }
 
-fn Sheet.table_for<T: Copy>(self, hole: Str) -> Table<T> { @by_hole.get(hole) else Table.new<T>() }
+// Returns the first two names that are the same once letter case is ignored.
+fn same_but_for_case(names: [Text]) -> (Text, Text)? {
+  claim (result is none) == every i in 0..names.size {
+    every j in 0..i { unicode.fold_full(names[i]) != unicode.fold_full(names[j]) }
+  }
+
+  var by_folded = Map<Text, Text>()
+  for at, name in names {
+    invariant every key: Text {
+      by_folded.has(key) == any j in 0..at { unicode.fold_full(names[j]) == key }
+    }
+
+    invariant every i in 0..at {
+      every j in 0..i { unicode.fold_full(names[i]) != unicode.fold_full(names[j]) }
+    }
+
+    folded = unicode.fold_full(name)
+    if by_folded.get(folded) is some(earlier) { return (earlier, name) }
+    by_folded[folded] = name
+  }
+
+  none
+}
+
+// `lines` has a line for each of the files that names the hole.
+fn first_place(files: [Str; 3], lines: [Size?; 3]) -> Text {
+  for at, found in lines {
+    if found is some(line) { return "{files[at]}, line {line}" }
+  }
+
+  panic("every hole is named by a file")
+}
+
+fn Sheet.first_line<T>(self, hole: Str) -> Size? { @by_hole.get(hole)?.first_line }
+
+fn Sheet.table_for<T: Copy>(self, hole: Str) -> Table<T> {
+  @by_hole.get(hole)?.table else Table.new<T>()
+}
 
 // `read_value` is given each cell of `column` that isn't blank, and its row's span.
 fn read_sheet<T: Owned + Copy>(
@@ -130,8 +186,11 @@ fn read_sheet<T: Owned + Copy>(
     rows.get_or_insert(hole, []).push(Row { line, interval: Interval { span, value } })
   })
 
-  var by_hole = Map<Text, Table<T>>()
-  for hole, hole_rows in rows { by_hole[hole] = table_of(hole_rows) }
+  var by_hole = Map<Text, HoleRows<T>>()
+  for hole, hole_rows in rows {
+    by_hole[hole] = HoleRows { first_line: hole_rows[0].line, table: table_of(hole_rows) }
+  }
+
   Sheet { by_hole }
 }
 

@@ -1,14 +1,16 @@
 import random { Rng }
-import ./exports { Cells, decimal, exports_of, random_holes }
-import ./model { pick, plain_number }
+import ./exports { Cells, NamedTables, decimal, exports_of, random_holes }
+import ./model { Tables, pick, plain_number }
 
 fn grades_problem(text: Str) -> Text {
   _ = read_grades(text) catch problem { return problem.message }
   ""
 }
 
+const files: [Str; 3] = ["rocks.csv", "grades.csv", "recovery.csv"]
+
 fn holes_from(rocks: Str, grades: Str, recovery: Str) -> List<Hole> {
-  holes_of(read_rocks(rocks), read_grades(grades), read_recovery(recovery))
+  holes_of(read_rocks(rocks), read_grades(grades), read_recovery(recovery), files)
 }
 
 test "three tables with different intervals make one hole" {
@@ -81,6 +83,31 @@ test "files that can't be matched up, or have no rows, are refused" {
     "from,to,recovered",
   ) fails Problem { .. }
   expect holes_from("from,to,rock", "from,to,cu", "from,to,recovered") fails Problem { .. }
+}
+
+fn holes_named(one: Str, other: Str) -> List<Hole> {
+  holes_from(
+    "hole,from,to,rock",
+    "hole,from,to,cu\n{one},0,1,1\n{other},0,1,1",
+    "hole,from,to,recovered",
+  )
+}
+
+test "letter case counts in any alphabet" {
+  (one, other) = each(("PEÑA-1", "Peña-1"), ("СКВ-7", "скв-7"), ("ΟΡΟΣ", "ορος"), ("GROSS", "Groß"))
+  expect holes_named(one, other) fails Problem {
+    message: "the hole names \"{one}\" (grades.csv, line 2) and \"{other}\" (grades.csv, line 3) differ only in letter case",
+  }
+}
+
+test "names that differ in more than case are separate holes" {
+  other = each("peña1", "peña 1", "Pena-1", "Pen\u{303}a-1", "Peña-01")
+  expect holes_named("Peña-1", other).map(hole => hole.name) == ["Peña-1", other]
+}
+
+test "rock types may differ only in case" {
+  holes = holes_from("from,to,rock\n0,2,Tuff\n2,3,tuff", "from,to,cu", "from,to,recovered")
+  expect holes[0].rocks_in(holes[0].span).map(entry => entry.rock) == ["Tuff", "tuff"]
 }
 
 test "a bad row is refused with its line" {
@@ -172,7 +199,7 @@ test "tables are read back exactly, however they were written" (seed: u32) {
     holes = random_holes(edit rng, 60 + rng.below(300))
     texts = exports_of(edit rng, holes).map(export => export.write(edit rng).0)
     (rocks, grades, runs) = (read_rocks(texts[0]), read_grades(texts[1]), read_recovery(texts[2]))
-    expect holes_of(rocks, grades, runs).size == holes.size
+    expect holes_of(rocks, grades, runs, files).size == holes.size
     for hole in holes {
       expect rows_of(rocks, hole.name) == hole.tables.rocks
       expect rows_of(grades, hole.name) == hole.tables.assays
@@ -252,6 +279,35 @@ test "one centimeter in two rows is refused with both of their lines" (seed: u32
   (text, lines) = export.write(edit rng)
   expect problem_with(export.column, text)
     == "line {lines[lines.size - 1]}: its depths overlap those on line {lines[first]}"
+}
+
+test "a hole's name in another case, in any row, is refused with the first place of each" (
+  seed: u32,
+) {
+  var rng = random.new(seed)
+  names: List<Text> = ["DH-1a", "Peña", "North, old"]
+  holes = names.map(name => NamedTables { name, tables: Tables.random(edit rng, 120) })
+  var exports = exports_of(edit rng, holes)
+  edit rows = exports[rng.below(3)].rows
+  edit row = rows[rng.below(rows.size)]
+  right = copy row.hole
+  wrong = pick(edit rng, [unicode.upper(right), unicode.lower(right)])
+  row.hole = wrong
+
+  var texts = List<Text>(), places = Map<Text, Text>()
+  for at, export in exports {
+    (text, lines) = export.write(edit rng)
+    texts.push(text)
+    for index, cells in export.rows {
+      if (cells.hole == right or cells.hole == wrong) and not places.has(cells.hole) {
+        places[cells.hole] = "\"{cells.hole}\" ({files[at]}, line {lines[index]})"
+      }
+    }
+  }
+
+  expect holes_from(texts[0], texts[1], texts[2]) fails Problem {
+    message: "the hole names {places.values().join(" and ")} differ only in letter case",
+  }
 }
 
 type PlainReading = rows(List<(Int, Int, Int?)>) | bad_line(Int) | overlap

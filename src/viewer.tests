@@ -36,6 +36,7 @@ pub fn holes_from(rocks: Str, grades: Str, recovery: Str) -> List<Hole> {
     sheets.read_rocks(rocks),
     sheets.read_grades(grades),
     sheets.read_recovery(recovery),
+    ["rocks.csv", "grades.csv", "recovery.csv"],
   )
 }
 
