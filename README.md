@@ -169,7 +169,8 @@ lost in one place, a sample may have more or less weight than it was given, and 
 as said above.
 
 - **Tables.** Sorting a table keeps every row. No hole is left out or listed twice, and each
-  reaches over all the rows of its three tables.
+  reaches over all the rows of its three tables. No two holes that open together have names that
+  differ only in letter case.
 - **Recovery.** Once it's read as meters, a recovered length is refused just when it's over 110% of
   its run. Otherwise it's kept, or cut to the run's length if it's longer.
 - **Splitting.** A hole's pieces keep its drilled length and its recovered length, to the
@@ -199,10 +200,11 @@ as said above.
 - **Bags.** Cutting a pick gives no bag longer than the limit, and no fewer bags would do. They
   follow one another from its top to its bottom, with no gap or overlap. They're equal if its
   centimeters divide among them, and never differ by more than one.
-- **Saving.** The program keeps a record of the names that this run has loaded or saved. Under any
-  other name, a save only tries to make a new file. A save that fails doesn't add its name to the
-  record, or count the picks as saved. Nothing is proved about when a file on that record may be
-  replaced, so the refusal to save over a changed file is only tested.
+- **Saving.** The program keeps a record of the bytes that this run last loaded or saved under each
+  name. Under such a name, a save goes ahead just when it finds those very bytes, or no file. Under
+  any other, it only tries to make a new file. A save that works records what it wrote, under that
+  name alone. One that fails leaves the record as it was, and doesn't count the picks as saved. That
+  a loaded list's bytes reach the record, and that a name leads to its own file, is only tested.
 
 **Checked on every search:** each stretch meets the grade, the minimum length and the waste limit,
 and none overlap. The search itself isn't proved, and would panic sooner than return a bad stretch.
@@ -219,7 +221,8 @@ tables that don't line up and have gaps:
   holes of up to about 150 pieces, and every set in holes of up to 13.
 - That a file's text is read exactly, that each row goes to its own hole, that a good file is
   accepted, and that a mistake is refused with its line. That includes the choice of the hole
-  column, detection limits, and quotes that swallow a row.
+  column, detection limits, quotes that swallow a row, and the places given for two spellings of a
+  hole's name.
 - What each key does, how a typed number is read, and all that's drawn. src/sessions.tests follows
   three tables from their text to the screen, and checks every row and the summary at each scale and
   after random keys.
@@ -227,9 +230,11 @@ tables that don't line up and have gaps:
 - That a list has a row for each bag, in order, with its depths, sampled length, grade and mass.
 
 That a saved list loads as the same picks is tested on random picks and hole names, with and without
-bags. The options, the help page, the exit codes, scrolling the page, a list's refusals, the record
-of names, the counts after a save and the warning at `q` are tested by examples. So is saving on a
-disk that's full or loses power, and that `--bag-length` changes neither the strips nor the page.
+bags. Which saves are refused is tested on two runs that save and reopen lists at random while the
+files are edited, and on three that save at once. A list's repeated headings are tested on random
+headers. The options, the help page, the exit codes, scrolling the page, a list's other refusals, the
+counts after a save and the warning at `q` are tested by examples. So is saving on a disk that's full
+or loses power, and that `--bag-length` changes neither the strips nor the page.
 
 test/largest.py opens a 20 km hole with two million assays, which takes under two seconds and about
 300 MB. With a million picks it takes about two seconds and 350 MB, and under half a second to

@@ -34,10 +34,18 @@ pub fn Saver.save(edit self, name: Str, composite: Composite) {
   // Only `replace_list` can write over a file.
   claim never uses files except [io.save_new, replace_list]
   claim if not (old @seen).has(name) { replace_list never called }
+  claim before replace_list(_, expected, _) { (old @seen).get(name)?.value == expected }
 
   // A save that fails neither makes the name this run's own nor counts the picks as saved.
   claim if fails { identical(self, old self) }
-  claim if succeeds { io.save_new returned _ or replace_list returned _ }
+
+  // One that succeeds records just what it wrote, and only under that name.
+  claim if succeeds {
+    (any io.save_new(_, written) returned _ { @seen[name].value.bytes == written })
+      or (any replace_list(_, _, written) returned _ { @seen[name].value == written })
+  }
+
+  claim every other: Text { other == name or @seen.get(other) == (old @seen).get(other) }
 
   // The user types the name, and may save wherever they could from their shell.
   path = system.any_path(name)
@@ -66,7 +74,13 @@ pub fn Saver.describe(self, composite: Composite) -> Text {
 // There's no telling which changes matter to whoever made them, so any at all stops the save. Saves
 // take turns in `io.update`, so another run's can't come between the comparison and the write.
 fn replace_list(path: Path, seen: Str, text: Str) {
+  claim never uses files except [io.update]
+  claim if succeeds { io.update returned _ }
+
   io.update(path, contents => {
+    claim succeeds == (contents is none or contents == seen.bytes)
+    claim if succeeds { result == text.bytes }
+
     if contents is some(current) and current != seen.bytes {
       fail Problem { message: "the file has changed, so save under another name" }
     }
