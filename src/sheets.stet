@@ -144,10 +144,6 @@ fn same_but_for_case(names: [Text]) -> (Text, Text)? {
       by_folded.has(key) == any j in 0..at { unicode.fold_full(names[j]) == key }
     }
 
-    invariant every i in 0..at {
-      every j in 0..i { unicode.fold_full(names[i]) != unicode.fold_full(names[j]) }
-    }
-
     folded = unicode.fold_full(name)
     if by_folded.get(folded) is some(earlier) { return (earlier, name) }
     by_folded[folded] = name

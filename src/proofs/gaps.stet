@@ -89,9 +89,11 @@ proof fn spread_loss_is_touched(hole: Hole, top: Int, bottom: Int) {
         run => loss_if_touched(run, middle, bottom),
       )
     } else {
+      // The range ends in this run, whose whole loss is in the sum.
       sum_differs_at(rows, own, run => loss_if_touched(run, top, bottom), _ => 0)
     }
   } else {
+    // No measured run has this centimeter, so it can't have been lost.
     prove kind_at(hole.assays, hole.runs, top) is :unlogged
     prove length_of(:lost, hole.assays, hole.runs, top, top + 1) == 0
     blends.blends_add_up(hole.assays, hole.runs, top, top + 1, bottom)
