@@ -237,5 +237,5 @@ counts after a save and the warning at `q` are tested by examples. So is saving 
 or loses power, and that `--bag-length` changes neither the strips nor the page.
 
 test/largest.py opens a 20 km hole with two million assays, which takes under two seconds and about
-300 MB. With a million picks it takes about two seconds and 350 MB, and under half a second to
+300 MB. With a million picks it takes about two seconds and 380 MB, and under half a second to
 remove one or to save them. Picking the whole hole and saving it as 200,000 bags takes about a second.

@@ -1,7 +1,8 @@
 #!/usr/bin/env python3
 """Runs $PROGRAM on the largest hole: 20 km, with an assay for every centimeter.
 
-It runs with no picks and with a million, and then cuts those, and the whole hole, into bags.
+It runs with no picks and with a million, and then cuts those, and the whole hole, into bags. It also
+checks that one changed byte at the end of the longest list stops a save.
 """
 import fcntl
 import os
@@ -44,15 +45,18 @@ def type_and_wait(keyboard, keys, text):
 
 
 def run(options, steps):
-    """Each step is the keys to type and the text to wait for. Then it quits."""
+    """Each step is the keys to type and the text to wait for, or else a function. Then it quits."""
     keyboard, terminal = pty.openpty()
     fcntl.ioctl(terminal, termios.TIOCSWINSZ, struct.pack("4H", 24, 100, 0, 0))
     command = [os.environ["PROGRAM"], "rocks.csv", "grades.csv", "recovery.csv", *options]
     program = subprocess.Popen(command, stdin=terminal, stdout=terminal)
     os.close(terminal)
     try:
-        for keys, text in steps:
-            type_and_wait(keyboard, keys, text)
+        for step in steps:
+            if callable(step):
+                step()
+            else:
+                type_and_wait(keyboard, *step)
         os.write(keyboard, b"q")
         try:
             while os.read(keyboard, 65536):
@@ -90,6 +94,22 @@ run(["--picks", "picks.csv", "--bag-length", "0.1"], [
 
 with open("picks.csv") as file:
     assert file.read().splitlines() == rows
+
+
+def change_last_mass():
+    with open("picks.csv", "r+b") as file:
+        file.seek(-2, os.SEEK_END)
+        file.write(b"7")
+
+
+run(["--picks", "picks.csv"], [
+    ("", "Composite: 999,999 picks"),
+    change_last_mass,
+    ("s\r", "the file has changed, so save under another name (picks.csv)"),
+])
+
+with open("picks.csv") as file:
+    assert file.read().splitlines() == rows[:-1] + ["19999.98,19999.99,0.01,1.000,0.7"]
 
 run(["--bag-length", "0.1"], [
     ("", "#1 19999.99 m 0.900%"),
