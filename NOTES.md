@@ -1,9 +1,7 @@
 # Notes
 
 ## Open questions
-- May a pick's bags differ by a centimeter? The ticket wants them all the same length, but 10 m in
-  three bags can't be, with depths of 2 decimals. Three of 3.33 m would leave out a centimeter, and
-  break rules 5 and 11. For now they're 3.33, 3.33 and 3.34 m.
+None.
 
 ## Rules that must always hold
 1. A blend weights each grade by the length of core that was sampled.
