@@ -1,6 +1,11 @@
 import file_details
 import system { FakeDisk }
+import tasks
 import ./app { App }
+import ./helpers { hole_of_meters }
+import ./holes { Hole }
+import ./picks { Pick }
+import ./spans { Span }
 import ./units { Meters }
 import ./view { Screen }
 import ./viewer { Viewer, default_criteria, sample_holes, two_picks }
@@ -94,6 +99,29 @@ test "notes that were added to a saved list aren't destroyed" {
   io.save("picks.csv", changed)
   expect viewer.text_after("]ncs\r").contains("Not saved: the file has changed")
   expect io.read_text("picks.csv") == changed
+}
+
+// Saves the hole's top `length` centimeters over a list that was loaded with no picks.
+fn replaces_empty_list(length: Int) -> Bool {
+  holes: List<Hole> = [hole_of_meters([(10_000, 100)])]
+  var composite = Composite.new(Frozen.of(holes), units.half_hq_core, Picks.new())
+  var saver = Saver.new(none)
+  saver.remember(ListFile { name: "picks.csv", text: "from,to\n" }, composite)
+  composite.add(Pick { hole: 0, span: Span.between(0, length) })
+  saver.save("picks.csv", composite) catch _ { return false }
+  true
+}
+
+// This has no screens, so that it's short enough to try in many orders.
+test "of two saves at the same time, just one works, even if the list was deleted" {
+  if each(true, false) { io.save("picks.csv", "from,to\n") }
+  (half, whole) = simulate(
+    only: [],
+    () => tasks.all(() => replaces_empty_list(50), () => replaces_empty_list(100)),
+  )
+  expect half != whole
+  expect io.read_text("picks.csv").lines()[1..]
+    == [if half { "0.00,0.50,0.50,1.000,2.1" } else { "0.00,1.00,1.00,1.000,4.2" }]
 }
 
 test "a full disk leaves the old list" {
