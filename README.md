@@ -201,10 +201,11 @@ as said above.
   follow one another from its top to its bottom, with no gap or overlap. They're equal if its
   centimeters divide among them, and never differ by more than one.
 - **Saving.** The program keeps a record of the bytes that this run last loaded or saved under each
-  name. Under such a name, a save goes ahead just when it finds those very bytes, or no file. Under
-  any other, it only tries to make a new file. A save that works records what it wrote, under that
-  name alone. One that fails leaves the record as it was, and doesn't count the picks as saved. That
-  a loaded list's bytes reach the record, and that a name leads to its own file, is only tested.
+  name. Under such a name, a save only writes if it finds those very bytes, or no file. Under any
+  other, it only tries to make a new file. A save that works records what it wrote, under that name
+  alone. One that fails leaves the record as it was, and doesn't count the picks as saved. It's only
+  tested that a loaded list's bytes reach the record, that a name leads to its own file, and that a
+  save which is allowed does work.
 
 **Checked on every search:** each stretch meets the grade, the minimum length and the waste limit,
 and none overlap. The search itself isn't proved, and would panic sooner than return a bad stretch.
