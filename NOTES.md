@@ -4,31 +4,34 @@
 None.
 
 ## Rules that must always hold
-1. A blend weights each grade by the length of core that was sampled.
-2. Missing core is never treated as zero or as ore. It has no weight in a blend, it doesn't count
-   toward the minimum length, and depths with no sample have no grade.
-3. Every outlined stretch meets the grade, the minimum length and the waste limit. A run of waste
+1. A blend weights each grade by the length of core that was sampled. Missing core is never treated
+   as zero or as ore. It has no weight in a blend, it doesn't count toward the minimum length, and
+   depths with no sample have no grade.
+2. Every outlined stretch meets the grade, the minimum length and the waste limit. A run of waste
    counts the whole loss of every drill run that it touches.
-4. No core is in two stretches, and no other choice of stretches would hold more ore.
-5. Splitting intervals preserves their total length to the centimeter, both drilled and recovered.
-6. The scale changes only the picture, and never a stretch or the blend between the cursors.
+3. No core is in two stretches, and no other choice of stretches would hold more ore.
+4. Splitting intervals preserves their total length to the centimeter, both drilled and recovered.
+5. Cutting an assay into shorter ones of the same grade never changes the waste run between the same
+   two ends of a stretch.
+6. Each choice changes only what it's for. The scale changes the picture, and never a stretch or the
+   blend between the cursors. Picks outlast any change of hole, scale or criteria, and never affect
+   a stretch. `--bag-length` changes what's saved, and no pick, stretch or figure in the strips or on
+   the page of picks.
 7. A table is read exactly as it's written, or refused with its line. Only two values aren't taken
    as written. A grade below a detection limit, such as `<0.01`, is sampled core at 0%. A recovered
    length that's over its run's, up to 110% of it, is exactly the run's length.
-8. Cutting an assay into shorter ones of the same grade never changes the waste run between the same
-   two ends of a stretch.
+8. No two holes that open together have names that differ only in letter case.
 9. The composite holds exactly the centimeters that were added and not since removed, each counted
    once. Its figures don't depend on the order or the portions in which they were picked, and never
    come from rounded figures.
-10. Picks outlast any change of hole, scale or criteria, and never affect a stretch.
+10. No bag is longer than `--bag-length`, and no pick is cut into more bags than that takes.
 11. Saving a list and loading it with the same tables gives the same composite.
-12. A save never destroys anything that was written to the file since this run last loaded or saved
-    it. It replaces a file only if that holds exactly the bytes that this run last loaded or saved
-    under that name. It writes the whole file or changes nothing, and the picks stay either way.
+12. A save replaces a file only if that holds exactly the bytes that this run last loaded or saved
+    under that name, so it destroys nothing that was written there since. The owner accepts one
+    limit. Only runs on one machine take turns to save, so another program's write in the instant
+    between the comparison and the replacement can be lost. A save writes the whole file or changes
+    nothing, and the picks stay either way.
 13. `q` never quits without a warning while the composite differs from the one last loaded or saved.
-14. No bag is longer than `--bag-length`, and no pick is cut into more bags than that takes.
-15. `--bag-length` changes no pick and no stretch, and no figure in the strips or on the page of picks.
-16. No two holes that open together have names that differ only in letter case.
 
 ## Other rules
 - Grades are shown to 3 decimals, rounded down. The chosen grade has at most 3.
