@@ -1,6 +1,7 @@
 import ./app { App }
+import ./fixtures { rich_and_poor_holes, sample_holes, two_picks }
 import ./view { Screen }
-import ./viewer { Viewer, between, default_criteria, rich_and_poor_holes, sample_holes, two_picks }
+import ./viewer { Viewer, between, default_criteria }
 
 test "picks from two holes make one blend, which outlasts the stretches" {
   var viewer = Viewer.new(sample_holes())

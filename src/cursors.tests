@@ -1,4 +1,4 @@
-import ./helpers { table_of }
+import ./fixtures { table_of }
 import ./units { Grade, Length }
 
 test "a step goes to a round depth, and stops at the ends of the hole" {

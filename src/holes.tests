@@ -1,5 +1,5 @@
 import random
-import ./helpers { table_of }
+import ./fixtures { table_of }
 import ./model { Model, Tables }
 
 // Two full meters at 1%, two meters at 4% of which a quarter came back, two meters that weren't

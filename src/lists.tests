@@ -1,8 +1,8 @@
 import random
 import ./exports { decimal, in_any_case }
+import ./fixtures { banded_hole, holes_named, rich_and_poor_holes, sample_holes }
 import ./model { Model, Picked, Tables }
 import ./spans { Span }
-import ./viewer { banded_hole, holes_from, rich_and_poor_holes, sample_holes }
 
 fn problem_with(text: Str, take holes: List<Hole> = sample_holes()) -> Text {
   _ = read(text, holes) catch problem { return problem.message }
@@ -112,12 +112,6 @@ test "a name with a comma and quotes reads back" {
   saved = composite_of(rich_and_poor_holes(`"P, ""north"""`), [(0, 0, 1000), (1, 0, 1000)])
   expect saved.holes.value[0].name == `P, "north"` and saved.picks.list.size == 2
   expect read(write(saved), saved.holes.value) == saved.picks.value
-}
-
-// With the hole column last, a table's name can span lines without seeming to swallow a row.
-fn holes_named(names: [Text]) -> List<Hole> {
-  rows = names.map(name => "0,1,1,\"{name.replace("\"", "\"\"")}\"").join("\n")
-  holes_from("from,to,rock,hole", "from,to,cu,hole\n{rows}", "from,to,recovered,hole\n{rows}")
 }
 
 test "a name of two lines reads back" {

@@ -4,8 +4,9 @@ import sockets { FakeSignals }
 import system { FakeDisk, FakeEnv, FakeLog, FakeStdin, FakeStdout }
 import tasks
 import unix { FakeTerminal }
+import ./fixtures { sample_grades, sample_recovery, sample_rocks, two_picks }
 import ./model { pick }
-import ./viewer { Viewer, between, sample_grades, sample_recovery, sample_rocks, two_picks }
+import ./viewer { Viewer, between }
 
 fn disk_with_tables() -> FakeDisk {
   var disk = FakeDisk.new()

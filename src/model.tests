@@ -2,7 +2,7 @@
 // one centimeter at a time, and calls none of the code that it checks.
 import random { Rng }
 import ./blends { Blend }
-import ./helpers { table_of }
+import ./fixtures { table_of }
 import ./holes { Hole }
 import ./stretches { Criteria, Stretch }
 import ./units { Depth, Grade, Length, max_depth }

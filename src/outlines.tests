@@ -1,4 +1,4 @@
-import ./helpers { hole_of_meters }
+import ./fixtures { hole_of_meters }
 import ./search { find_stretches }
 import ./stretches { Criteria }
 import ./units { Depth }

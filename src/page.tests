@@ -1,10 +1,10 @@
 import random
 import ./exports { decimal, random_holes }
-import ./helpers { table_of }
+import ./fixtures { banded_hole, holes_from, sample_holes, table_of, two_picks }
 import ./holes { Hole }
 import ./model { Model, Picked }
 import ./pictures { composite_line }
-import ./viewer { Viewer, banded_hole, between, holes_from, sample_holes, two_picks }
+import ./viewer { Viewer, between }
 
 const up = "\x1b[A"
 const down = "\x1b[B"

@@ -1,4 +1,4 @@
-import ./helpers { table_of }
+import ./fixtures { table_of }
 
 fn aligned(
   bottom: Depth,

@@ -2,13 +2,13 @@ import file_details
 import system { FakeDisk }
 import tasks
 import ./app { App }
-import ./helpers { hole_of_meters }
+import ./fixtures { hole_of_meters, sample_holes, two_picks }
 import ./holes { Hole }
 import ./picks { Pick }
 import ./spans { Span }
 import ./units { Meters }
 import ./view { Screen }
-import ./viewer { Viewer, default_criteria, sample_holes, two_picks }
+import ./viewer { Viewer, default_criteria }
 
 const header = "hole,from,to,sampled_m,cu_pct,kg\n"
 const first_row = "DH-01,26.00,48.00,19.67,1.228,82.6\n"

@@ -1,5 +1,5 @@
 import random
-import ./helpers { hole_of_meters }
+import ./fixtures { hole_of_meters }
 import ./model { Model, Tables, random_criteria }
 import ./units { Grade, Length }
 

@@ -4,13 +4,14 @@ import extra/term_ui as ui
 import extra/tui { Frame }
 import ./app { App }
 import ./exports { NamedTables, decimal, exports_of, random_holes }
+import ./fixtures { holes_from }
 import ./model { Model, Picked, pick, random_criteria }
 import ./pictures { Expected, composite_line, scale_of }
 import ./search { find_stretches }
 import ./stretches { Criteria }
 import ./units
 import ./view { Screen }
-import ./viewer { Viewer, holes_from }
+import ./viewer { Viewer }
 
 // Returns the viewer, and the holes in the order that the rocks' file first names them.
 fn open_random_holes(edit rng: Rng, criteria: Criteria) -> (Viewer, List<NamedTables>) {

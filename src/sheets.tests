@@ -1,16 +1,11 @@
 import random { Rng }
 import ./exports { Cells, NamedTables, decimal, exports_of, random_holes }
+import ./fixtures { files, holes_from, holes_named }
 import ./model { Tables, pick, plain_number }
 
 fn grades_problem(text: Str) -> Text {
   _ = read_grades(text) catch problem { return problem.message }
   ""
-}
-
-const files: [Str; 3] = ["rocks.csv", "grades.csv", "recovery.csv"]
-
-fn holes_from(rocks: Str, grades: Str, recovery: Str) -> List<Hole> {
-  holes_of(read_rocks(rocks), read_grades(grades), read_recovery(recovery), files)
 }
 
 test "three tables with different intervals make one hole" {
@@ -85,24 +80,16 @@ test "files that can't be matched up, or have no rows, are refused" {
   expect holes_from("from,to,rock", "from,to,cu", "from,to,recovered") fails Problem { .. }
 }
 
-fn holes_named(one: Str, other: Str) -> List<Hole> {
-  holes_from(
-    "hole,from,to,rock",
-    "hole,from,to,cu\n{one},0,1,1\n{other},0,1,1",
-    "hole,from,to,recovered",
-  )
-}
-
 test "letter case counts in any alphabet" {
   (one, other) = each(("PEÑA-1", "Peña-1"), ("СКВ-7", "скв-7"), ("ΟΡΟΣ", "ορος"), ("GROSS", "Groß"))
-  expect holes_named(one, other) fails Problem {
+  expect holes_named([one, other]) fails Problem {
     message: "the hole names \"{one}\" (grades.csv, line 2) and \"{other}\" (grades.csv, line 3) differ only in letter case",
   }
 }
 
 test "names that differ in more than case are separate holes" {
   other = each("peña1", "peña 1", "Pena-1", "Pen\u{303}a-1", "Peña-01")
-  expect holes_named("Peña-1", other).map(hole => hole.name) == ["Peña-1", other]
+  expect holes_named(["Peña-1", other]).map(hole => hole.name) == ["Peña-1", other]
 }
 
 test "rock types may differ only in case" {

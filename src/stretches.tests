@@ -1,5 +1,5 @@
 import random { Rng }
-import ./helpers { hole_of_meters }
+import ./fixtures { hole_of_meters }
 import ./model { Tables, pick, random_criteria }
 
 fn is_stretch(

@@ -1,6 +1,7 @@
 // A Session runs the view with no terminal.
 import random
-import ./viewer { default_criteria, holes_from, sample_holes }
+import ./fixtures { holes_from, sample_holes }
+import ./viewer { default_criteria }
 
 fn app_of(rocks: Str, grades: Str, recovery: Str) -> App {
   App.new(holes_from(rocks, grades, recovery), default_criteria)
