@@ -1,6 +1,6 @@
 // Writes tables as CSV, in the many ways that a spreadsheet or a laboratory might.
 import random { Rng }
-import ./model { Tables, pick }
+import ./model { Tables, one_of }
 import ./units { Depth }
 
 pub data NamedTables { name: Text, tables: Tables }
@@ -8,7 +8,7 @@ pub data NamedTables { name: Text, tables: Tables }
 // One hole may have no name, and its files then have no hole column.
 pub fn random_holes(edit rng: Rng, length: Int) -> List<NamedTables> {
   names: List<List<Text>> = [[""], ["DH 1"], ["DH-2", "dh2"], ["7", "07", "North, old"]]
-  pick(edit rng, names).map(name => NamedTables { name, tables: Tables.random(edit rng, length) })
+  one_of(edit rng, names).map(name => NamedTables { name, tables: Tables.random(edit rng, length) })
 }
 
 // A row as it's typed. `extra` has any cells beyond the header's.
@@ -24,13 +24,13 @@ pub fn decimal(units: Int, places: Int) -> Text {
 
 fn spelling(edit rng: Rng, units: Int, places: Int) -> Text {
   plain = decimal(units, places)
-  pick(edit rng, [plain, plain.without_trailing_zeros(), "{plain}00", "0{plain}"])
+  one_of(edit rng, [plain, plain.without_trailing_zeros(), "{plain}00", "0{plain}"])
 }
 
 // A grade of 0 may be written as below any detection limit.
 fn grade_spelling(edit rng: Rng, grade: Int) -> Text {
   if grade > 0 or rng.below(2) == 0 { return spelling(edit rng, grade, 4) }
-  limit = pick(edit rng, [1, 100, 5000, 1_000_000])
+  limit = one_of(edit rng, [1, 100, 5000, 1_000_000])
   "<" + " ".repeat(rng.below(3)) + spelling(edit rng, limit, 4)
 }
 
@@ -88,7 +88,11 @@ const notes: List<Text> = ["", "", "", "12", "1,5", "soft; wet; red", "a|b", "a\
 const hole_headings: List<Text> = ["hole", "hole_id", "holeid", "bhid", "dhid"]
 
 pub fn in_any_case(edit rng: Rng, heading: Str) -> Text {
-  pick(edit rng, [Text(heading), heading.upper_ascii(), heading[..1].upper_ascii() + heading[1..]])
+  one_of(edit rng, [
+    Text(heading),
+    heading.upper_ascii(),
+    heading[..1].upper_ascii() + heading[1..],
+  ])
 }
 
 fn typed(edit rng: Rng, cell: Str, separator: Str, adds_quotes: Bool) -> Text {
@@ -113,8 +117,8 @@ fn looks_like_a_row(line: Str, separator: Str, order: [Int]) -> Bool {
 
 // Returns the file's text, and the line where each row begins.
 pub fn Export.write(self, edit rng: Rng) -> (Text, List<Int>) {
-  separator = pick<Text>(edit rng, [",", ",", ";", "\t", "|"])
-  line_end = pick<Text>(edit rng, ["\n", "\r\n"])
+  separator = one_of<Text>(edit rng, [",", ",", ";", "\t", "|"])
+  line_end = one_of<Text>(edit rng, ["\n", "\r\n"])
   adds_quotes = rng.below(2) == 0
   rank = rng.below(hole_headings.size)
   var headings: List<Text> = [
@@ -131,12 +135,12 @@ pub fn Export.write(self, edit rng: Rng) -> (Text, List<Int>) {
 
   for _ in 0..rng.below(4) {
     order.push(headings.size)
-    headings.push(pick(edit rng, ignored))
+    headings.push(one_of(edit rng, ignored))
   }
 
   rng.shuffle(edit order)
 
-  var text = pick<Text>(edit rng, ["", "\u{feff}"]), lines = List<Int>()
+  var text = one_of<Text>(edit rng, ["", "\u{feff}"]), lines = List<Int>()
   text += order.map(at => typed(edit rng, headings[at], separator, adds_quotes)).join(separator)
   for row in @rows {
     text += line_end
@@ -147,7 +151,7 @@ pub fn Export.write(self, edit rng: Rng) -> (Text, List<Int>) {
     lines.push(text.count("\n") + 1)
     var cells: List<Text> = [row.from, row.to, row.value, row.hole]
     for heading in headings[cells.size..] {
-      cells.push(if lists.has(heading) { heading } else { pick(edit rng, notes) })
+      cells.push(if lists.has(heading) { heading } else { one_of(edit rng, notes) })
     }
 
     typed_cells = order.map(at => typed(edit rng, cells[at], separator, adds_quotes))

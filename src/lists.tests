@@ -4,7 +4,8 @@ import ./fixtures { banded_hole, holes_named, rich_and_poor_holes, sample_holes 
 import ./model { Model, Picked, Tables }
 import ./spans { Span }
 
-fn problem_with(text: Str, take holes: List<Hole> = sample_holes()) -> Text {
+// Returns why the list is refused, or nothing if it's accepted.
+fn list_problem(text: Str, take holes: List<Hole> = sample_holes()) -> Text {
   _ = read(text, holes) catch problem { return problem.message }
   ""
 }
@@ -43,42 +44,42 @@ test "a bad row is refused with its line" {
     ("DH-01,26,40", "a row has fewer cells than the header"),
     ("DH-01,0,1,\"\nDH-01,2,3,\"", "a quote here seems to swallow a row"),
   )
-  expect problem_with("BHID,from,to,kg\nDH-01,40,48,999\n{row}") == "line 3: {reason}"
+  expect list_problem("BHID,from,to,kg\nDH-01,40,48,999\n{row}") == "line 3: {reason}"
 }
 
 test "any other column is refused by name" {
   (headings, named) =
     each(("cu", `"cu"`), ("Sample,kg,cu", `"Sample" or "cu"`), ("bhid", `"bhid"`), ("", `""`))
-  expect problem_with("hole,from,to,{headings}")
+  expect list_problem("hole,from,to,{headings}")
     == "a list of picks can't have a column headed {named}"
 }
 
 test "a list's headings may be in any order and any case, but none may be there twice" (seed: u32) {
   var rng = random.new(seed)
-  var names: List<Text> = [model.pick<Text>(edit rng, ["hole", "hole_id", "bhid"]), "from", "to"]
+  var names: List<Text> = [model.one_of<Text>(edit rng, ["hole", "hole_id", "bhid"]), "from", "to"]
   for figure in ["sampled_m", "cu_pct", "kg"] {
     if rng.below(3) > 0 { names.push(figure) }
   }
 
-  repeated = model.pick(edit rng, names)
+  repeated = model.one_of(edit rng, names)
   is_repeated = each(false, true)
   if is_repeated { names.push(repeated) }
   rng.shuffle(edit names)
 
-  separator = model.pick<Text>(edit rng, [",", ";", "\t", "|"])
+  separator = model.one_of<Text>(edit rng, [",", ";", "\t", "|"])
   header = names.map(name => in_any_case(edit rng, name)).join(separator)
-  expect problem_with(header)
+  expect list_problem(header)
     == if is_repeated { "the header has more than one {repeated} column" } else { "" }
 }
 
 test "a repeated figure is named even if there are other columns too" {
-  expect problem_with("hole,from,to,note,kg,KG") == "the header has more than one kg column"
+  expect list_problem("hole,from,to,note,kg,KG") == "the header has more than one kg column"
 }
 
 test "a list needs its depths, and a hole column just when the tables have one" {
-  expect problem_with("") == "the header has no from column (it needs from and to)"
-  expect problem_with("from,to") == "the header has no hole column, but the tables have one"
-  expect problem_with("hole,from,to", banded_hole())
+  expect list_problem("") == "the header has no from column (it needs from and to)"
+  expect list_problem("from,to") == "the header has no hole column, but the tables have one"
+  expect list_problem("hole,from,to", banded_hole())
     == "the header has a hole column, but the tables have none"
   expect read("from,to\n0,1", banded_hole()).list == [Pick { hole: 0, span: Span.between(0, 100) }]
 }
@@ -140,7 +141,7 @@ test "any list reads back as the same picks, whatever the holes are called" (see
     "from",
   ]
   for _ in 0..4 {
-    name = List.filled_by(1 + rng.below(4), _ => model.pick(edit rng, parts)).join("")
+    name = List.filled_by(1 + rng.below(4), _ => model.one_of(edit rng, parts)).join("")
     if not name.is_blank() { _ = names.add(name.trim()) }
   }
 

@@ -5,7 +5,7 @@ import system { FakeDisk, FakeEnv, FakeLog, FakeStdin, FakeStdout }
 import tasks
 import unix { FakeTerminal }
 import ./fixtures { sample_grades, sample_recovery, sample_rocks, two_picks }
-import ./model { pick }
+import ./model { one_of }
 import ./viewer { Viewer, between }
 
 fn disk_with_tables() -> FakeDisk {
@@ -272,8 +272,8 @@ type Step = save | reopen | change | put_back | remove
 // Some changes leave a good list, and even one with the same picks, the same size or both.
 fn changed_somehow(edit rng: Rng, contents: [u8]) -> List<u8> {
   at = rng.below(contents.size + 1)
-  typed: List<u8> = [pick(edit rng, "07,K \n".bytes + [0xf3])]
-  pick(edit rng, [
+  typed: List<u8> = [one_of(edit rng, "07,K \n".bytes + [0xf3])]
+  one_of(edit rng, [
     concat([contents[..at], typed, contents[at..]]),
     concat([contents[..at], typed, contents[min(at + 1, contents.size)..]]),
     concat([contents, typed]),
@@ -309,7 +309,7 @@ test "whatever runs and editors do, a save replaces just the bytes that its run 
   var rng = random.new(seed), versions = List<List<u8>>()
   var runs: List<Run> = [Run { viewer: start_run() }, Run { viewer: start_run() }]
   for _ in 0..60 {
-    name = pick<Text>(edit rng, ["a.csv", "b.csv"])
+    name = one_of<Text>(edit rng, ["a.csv", "b.csv"])
     edit run = runs[rng.below(runs.size)]
     contents = copy Fs.files.get(name) else {
       run.check_save(name, rng.below(12))
@@ -317,14 +317,14 @@ test "whatever runs and editors do, a save replaces just the bytes that its run 
     }
 
     versions.push(contents)
-    match pick(edit rng, Step.all[..] + [Step.save, :save, :reopen]) {
+    match one_of(edit rng, Step.all[..] + [Step.save, :save, :reopen]) {
       :save => run.check_save(name, rng.below(12))
       :reopen => {
         viewer = start_run(["--picks", name]) catch Problem(_) { continue }
         run = Run { viewer, seen: Map.of_pairs([(name, contents)]) }
       }
       :change => io.save("./{name}", changed_somehow(edit rng, contents))
-      :put_back => io.save("./{name}", pick(edit rng, versions.last_items(6)))
+      :put_back => io.save("./{name}", one_of(edit rng, versions.last_items(6)))
       :remove => io.remove("./{name}")
     }
   }

@@ -32,7 +32,7 @@ const rock_names: List<Text?> = [
 // With few grades, ties and blends that sit exactly on a limit are common.
 const grades: List<Grade?> = [none, 0, 0, 2000, 4999, 5000, 5000, 6000, 8000, 14_003, 90_000]
 
-pub fn pick<T: Copy>(edit rng: Rng, choices: [T]) -> T { choices[rng.below(choices.size)] }
+pub fn one_of<T: Copy>(edit rng: Rng, choices: [T]) -> T { choices[rng.below(choices.size)] }
 
 // Returns intervals that fit in `length` below `top`, and sometimes leave a gap.
 fn random_intervals(edit rng: Rng, top: Depth, length: Length) -> List<(Depth, Depth)> {
@@ -59,14 +59,14 @@ fn random_core(edit rng: Rng, drilled: Length) -> Length? {
 // Returns tables whose intervals don't line up, and have gaps and blanks. `length` is at least 60,
 // so that each table has a row.
 pub fn Tables.random(edit rng: Rng, length: Length) -> Tables {
-  top = pick(edit rng, [0, 0, 37, 12_345, max_depth - length])
+  top = one_of(edit rng, [0, 0, 37, 12_345, max_depth - length])
   var tables = Tables {}
   for (from, to) in random_intervals(edit rng, top, length) {
-    tables.rocks.push((from, to, pick(edit rng, rock_names)))
+    tables.rocks.push((from, to, one_of(edit rng, rock_names)))
   }
 
   for (from, to) in random_intervals(edit rng, top, length) {
-    tables.assays.push((from, to, pick(edit rng, grades)))
+    tables.assays.push((from, to, one_of(edit rng, grades)))
   }
 
   for (from, to) in random_intervals(edit rng, top, length) {
@@ -78,9 +78,9 @@ pub fn Tables.random(edit rng: Rng, length: Length) -> Tables {
 
 pub fn random_criteria(edit rng: Rng) -> Criteria {
   Criteria {
-    grade: pick(edit rng, [0, 2000, 5000, 5000, 5000, 6000, 7000]),
-    min_length: pick(edit rng, [0, 1, 10, 20, rng.below(80)]),
-    max_waste: pick(edit rng, [0, 1, 10, 30, rng.below(60), 1000]),
+    grade: one_of(edit rng, [0, 2000, 5000, 5000, 5000, 6000, 7000]),
+    min_length: one_of(edit rng, [0, 1, 10, 20, rng.below(80)]),
+    max_waste: one_of(edit rng, [0, 1, 10, 30, rng.below(60), 1000]),
   }
 }
 

@@ -5,7 +5,7 @@ import extra/tui { Frame }
 import ./app { App }
 import ./exports { NamedTables, decimal, exports_of, random_holes }
 import ./fixtures { holes_from }
-import ./model { Model, Picked, pick, random_criteria }
+import ./model { Model, Picked, one_of, random_criteria }
 import ./pictures { Expected, composite_line, scale_of }
 import ./search { find_stretches }
 import ./stretches { Criteria }
@@ -144,9 +144,9 @@ fn User.check(self, frame: Frame) {
 // Returns the keys for an action, and updates what they should show.
 fn User.act(edit self, edit rng: Rng, scale: Int) -> Text {
   (was, wanted) = (@expected.criteria, random_criteria(edit rng))
-  match pick(edit rng, Action.all) {
+  match one_of(edit rng, Action.all) {
     :type_criterion => {
-      (keys, criteria) = pick<(Text, Criteria)>(edit rng, [
+      (keys, criteria) = one_of<(Text, Criteria)>(edit rng, [
         ("g{decimal(wanted.grade, 4)}\r", Criteria { ..was, grade: wanted.grade }),
         ("l{decimal(wanted.min_length, 2)}\r", Criteria { ..was, min_length: wanted.min_length }),
         ("w{decimal(wanted.max_waste, 2)}\r", Criteria { ..was, max_waste: wanted.max_waste }),
@@ -155,8 +155,8 @@ fn User.act(edit self, edit rng: Rng, scale: Int) -> Text {
       keys
     }
     :step_criterion => {
-      (arrow, sign) = pick<(Text, Int)>(edit rng, [(up, 1), (down, -1)])
-      (key, criteria) = pick<(Text, Criteria)>(edit rng, [
+      (arrow, sign) = one_of<(Text, Int)>(edit rng, [(up, 1), (down, -1)])
+      (key, criteria) = one_of<(Text, Criteria)>(edit rng, [
         ("g", Criteria { ..was, grade: max(was.grade + 500 * sign, 0) }),
         ("l", Criteria { ..was, min_length: max(was.min_length + 100 * sign, 0) }),
         ("w", Criteria { ..was, max_waste: max(was.max_waste + 50 * sign, 0) }),
@@ -165,11 +165,11 @@ fn User.act(edit self, edit rng: Rng, scale: Int) -> Text {
       "{key}{arrow}\r"
     }
     :undo_steps => {
-      steps = pick<Text>(edit rng, [up, down]).repeat(rng.below(3))
-      "{pick(edit rng, "abglw".char_list())}{steps}\x1b"
+      steps = one_of<Text>(edit rng, [up, down]).repeat(rng.below(3))
+      "{one_of(edit rng, "abglw".char_list())}{steps}\x1b"
     }
     :change_hole => {
-      (key, places) = pick<(Text, Int)>(edit rng, [("]", 1), ("[", -1)])
+      (key, places) = one_of<(Text, Int)>(edit rng, [("]", 1), ("[", -1)])
       if @holes.size > 1 {
         @hole = (@hole + places).floor_mod(@holes.size)
         (@expected, @is_on_b) = (opened(@holes[@hole], was), false)
@@ -193,7 +193,7 @@ fn User.act(edit self, edit rng: Rng, scale: Int) -> Text {
     }
     :move_cursor => {
       (depth, boundaries) = (@depth(), @holes[@hole].tables.boundaries())
-      (key, goal) = pick<(Text, Int)>(edit rng, [
+      (key, goal) = one_of<(Text, Int)>(edit rng, [
         (up, (depth - 1).floor_div(scale) * scale),
         (down, (depth / scale + 1) * scale),
         ("\x1b[D", boundaries.last_where(each => each < depth) else depth),
@@ -204,7 +204,7 @@ fn User.act(edit self, edit rng: Rng, scale: Int) -> Text {
       @move_to(goal)
       key
     }
-    :zoom => "{pick(edit rng, "++-zf".char_list())}"
+    :zoom => "{one_of(edit rng, "++-zf".char_list())}"
     :add_pick => @change_picks(edit rng, is_added: true)
     :remove_pick => @change_picks(edit rng, is_added: false)
   }

@@ -1,12 +1,24 @@
 import random { Rng }
 import ./exports { Cells, NamedTables, decimal, exports_of, random_holes }
 import ./fixtures { files, holes_from, holes_named }
-import ./model { Tables, pick, plain_number }
+import ./model { Tables, one_of, plain_number }
 
-fn grades_problem(text: Str) -> Text {
-  _ = read_grades(text) catch problem { return problem.message }
+// Returns why the table whose values are in `column` is refused, or nothing if it's accepted.
+fn table_problem(column: Str, text: Str) -> Text {
+  {
+    match column {
+      "rock" => _ = read_rocks(text)
+      "cu" => _ = read_grades(text)
+      else => _ = read_recovery(text)
+    }
+  } catch problem {
+    return problem.message
+  }
+
   ""
 }
+
+fn grades_problem(text: Str) -> Text { table_problem("cu", text) }
 
 test "three tables with different intervals make one hole" {
   holes = holes_from(
@@ -195,20 +207,6 @@ test "tables are read back exactly, however they were written" (seed: u32) {
   }
 }
 
-fn problem_with(column: Str, text: Str) -> Text {
-  {
-    match column {
-      "rock" => _ = read_rocks(text)
-      "cu" => _ = read_grades(text)
-      else => _ = read_recovery(text)
-    }
-  } catch problem {
-    return problem.message
-  }
-
-  "it was accepted"
-}
-
 type Mistake =
   | bad_top
   | bad_bottom
@@ -227,7 +225,7 @@ test "a mistake in any row is refused with that row's line" (seed: u32) {
   mistake = each(Mistake.all)
   var rng = random.new(seed)
   holes = random_holes(edit rng, 120)
-  var export = pick(edit rng, exports_of(edit rng, holes)[Int(mistake is :bad_value)..])
+  var export = one_of(edit rng, exports_of(edit rng, holes)[Int(mistake is :bad_value)..])
   at = rng.below(export.rows.size)
   if mistake is :no_hole and not export.has_holes {
     export.has_holes = true
@@ -236,13 +234,13 @@ test "a mistake in any row is refused with that row's line" (seed: u32) {
 
   edit row = export.rows[at]
   match mistake {
-    :bad_top => row.from = pick(edit rng, bad_numbers + ["", "0.005", "<0.01"])
-    :bad_bottom => row.to = pick(edit rng, bad_numbers + ["", "0.005", "<0.01"])
+    :bad_top => row.from = one_of(edit rng, bad_numbers + ["", "0.005", "<0.01"])
+    :bad_bottom => row.to = one_of(edit rng, bad_numbers + ["", "0.005", "<0.01"])
     :no_length => row.to = row.from
     :upside_down => swap(edit row.from, edit row.to)
     :bad_value => {
       wrong_here: Text = if export.column == "cu" { "<100.0001" } else { "<0.01" }
-      row.value = pick(edit rng, bad_numbers + ["100.0001", wrong_here])
+      row.value = one_of(edit rng, bad_numbers + ["100.0001", wrong_here])
     }
     :no_hole => row.hole = ""
     :extra_cell => row.extra.push("5")
@@ -250,21 +248,21 @@ test "a mistake in any row is refused with that row's line" (seed: u32) {
   }
 
   (text, lines) = export.write(edit rng)
-  expect problem_with(export.column, text).starts_with("line {lines[at]}: ")
+  expect table_problem(export.column, text).starts_with("line {lines[at]}: ")
 }
 
 test "one centimeter in two rows is refused with both of their lines" (seed: u32) {
   var rng = random.new(seed)
   holes = random_holes(edit rng, 120)
-  var export = pick(edit rng, exports_of(edit rng, holes))
+  var export = one_of(edit rng, exports_of(edit rng, holes))
   first = rng.below(export.rows.size)
   row = export.rows[first]
   (top, bottom) = (read_meters("from", row.from), read_meters("to", row.to))
-  depth = pick<Int>(edit rng, [top, bottom - 1])
+  depth = one_of<Int>(edit rng, [top, bottom - 1])
   export.rows.push(Cells { ..row, from: decimal(depth, 2), to: decimal(depth + 1, 2), value: "" })
 
   (text, lines) = export.write(edit rng)
-  expect problem_with(export.column, text)
+  expect table_problem(export.column, text)
     == "line {lines[lines.size - 1]}: its depths overlap those on line {lines[first]}"
 }
 
@@ -278,7 +276,7 @@ test "a hole's name in another case, in any row, is refused with the first place
   edit rows = exports[rng.below(3)].rows
   edit row = rows[rng.below(rows.size)]
   right = copy row.hole
-  wrong = pick(edit rng, [unicode.upper(right), unicode.lower(right)])
+  wrong = one_of(edit rng, [unicode.upper(right), unicode.lower(right)])
   row.hole = wrong
 
   var texts = List<Text>(), places = Map<Text, Text>()
@@ -329,7 +327,7 @@ test "a table with typing errors is read as it now stands, or refused with its l
     for _ in 0..=rng.below(3) {
       if rng.below(3) > 0 { _ = typed.remove(rng.below(typed.size)) }
       if rng.below(3) > 0 {
-        typed.insert(rng.below(typed.size + 1), pick(edit rng, "01259.,- \n<;".bytes))
+        typed.insert(rng.below(typed.size + 1), one_of(edit rng, "01259.,- \n<;".bytes))
       }
     }
 
@@ -342,9 +340,9 @@ test "a table with typing errors is read as it now stands, or refused with its l
           == rows
         accepted += 1
       }
-      :bad_line(line) => expect problem_with("recovered", text).starts_with("line {line}: ")
+      :bad_line(line) => expect table_problem("recovered", text).starts_with("line {line}: ")
       :overlap =>
-        expect problem_with("recovered", text).contains(": its depths overlap those on line ")
+        expect table_problem("recovered", text).contains(": its depths overlap those on line ")
     }
   }
 
@@ -354,31 +352,31 @@ test "a table with typing errors is read as it now stands, or refused with its l
 test "no row is lost between two ditto marks, whichever lines and columns they're in" {
   var rng = random.new(1)
   for _ in 0..2000 {
-    column = pick<Text>(edit rng, ["rock", "cu", "recovered"])
+    column = one_of<Text>(edit rng, ["rock", "cu", "recovered"])
     var headings: List<Text> = ["from", "to", column, "note", "note", "note"]
     rng.shuffle(edit headings)
     var lines: List<List<Text>> = [headings]
     for top in 0..5 {
       lines.push(headings.map(heading => match heading {
-        "from" => pick(edit rng, ["{top}", " {top}.00 "])
+        "from" => one_of(edit rng, ["{top}", " {top}.00 "])
         "to" => "{top + 1}"
-        "note" => pick<Text>(edit rng, ["", "vein", "12"])
+        "note" => one_of<Text>(edit rng, ["", "vein", "12"])
         else => "1"
       }))
     }
 
     // The first may be in the header, so long as it comes after the columns that are needed.
     notes = [0, 1, 2, 3, 4, 5].filter(at => headings[at] == "note")
-    opening = pick(edit rng, notes)
+    opening = one_of(edit rng, notes)
     highest = if headings[opening..].all(heading => heading == "note") { 0 } else { 1 }
     first = highest + rng.below(lines.size - 1 - highest)
     second = first + 1 + rng.below(lines.size - 1 - first)
     lines[first][opening] = "\""
-    lines[second][pick(edit rng, notes)] = "\""
+    lines[second][one_of(edit rng, notes)] = "\""
 
-    separator = pick<Text>(edit rng, [",", ";", "\t", "|"])
-    line_end = pick<Text>(edit rng, ["\n", "\r\n"])
+    separator = one_of<Text>(edit rng, [",", ";", "\t", "|"])
+    line_end = one_of<Text>(edit rng, ["\n", "\r\n"])
     text = lines.map(cells => cells.join(separator)).join(line_end)
-    expect problem_with(column, text) == swallowed_at(first + 1)
+    expect table_problem(column, text) == swallowed_at(first + 1)
   }
 }

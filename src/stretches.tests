@@ -1,6 +1,6 @@
 import random { Rng }
 import ./fixtures { hole_of_meters }
-import ./model { Tables, pick, random_criteria }
+import ./model { Tables, one_of, random_criteria }
 
 fn is_stretch(
   samples: [(Grade?, Length?)],
@@ -52,7 +52,7 @@ fn with_finer_assays(edit rng: Rng, tables: Tables) -> Tables {
   for (top, bottom, grade) in tables.assays {
     var depth = top
     while depth < bottom {
-      end = min(depth + pick(edit rng, [1, 2, 7, 40]), bottom)
+      end = min(depth + one_of(edit rng, [1, 2, 7, 40]), bottom)
       finer.assays.push((depth, end, grade))
       depth = end
     }
