@@ -1,6 +1,6 @@
 // Writes tables as CSV, in the many ways that a spreadsheet or a laboratory might.
 import random { Rng }
-import ./model { Tables, one_of }
+import ./model { Tables, decimal, one_of }
 import ./units { Depth }
 
 pub data NamedTables { name: Text, tables: Tables }
@@ -16,11 +16,6 @@ pub data Cells { hole: Text, from: Text, to: Text, value: Text, extra: List<Text
 
 // A file's rows, in any order. `column` is the heading of their values.
 pub data Export { column: Text, has_holes: Bool, rows: List<Cells> }
-
-// Writes `units` with a point before its last `places` digits.
-pub fn decimal(units: Int, places: Int) -> Text {
-  "{units / 10.pow(places)}.{(units % 10.pow(places)).zero_pad(places)}"
-}
 
 fn spelling(edit rng: Rng, units: Int, places: Int) -> Text {
   plain = decimal(units, places)

@@ -1,7 +1,7 @@
 import random
-import ./exports { decimal, in_any_case }
+import ./exports { in_any_case }
 import ./fixtures { banded_hole, holes_named, rich_and_poor_holes, sample_holes }
-import ./model { Model, Picked, Tables }
+import ./model { Model, Picked, Tables, decimal, grade_text, mass_text, one_of }
 import ./spans { Span }
 
 // Returns why the list is refused, or nothing if it's accepted.
@@ -56,17 +56,17 @@ test "any other column is refused by name" {
 
 test "a list's headings may be in any order and any case, but none may be there twice" (seed: u32) {
   var rng = random.new(seed)
-  var names: List<Text> = [model.one_of<Text>(edit rng, ["hole", "hole_id", "bhid"]), "from", "to"]
+  var names: List<Text> = [one_of<Text>(edit rng, ["hole", "hole_id", "bhid"]), "from", "to"]
   for figure in ["sampled_m", "cu_pct", "kg"] {
     if rng.below(3) > 0 { names.push(figure) }
   }
 
-  repeated = model.one_of(edit rng, names)
+  repeated = one_of(edit rng, names)
   is_repeated = each(false, true)
   if is_repeated { names.push(repeated) }
   rng.shuffle(edit names)
 
-  separator = model.one_of<Text>(edit rng, [",", ";", "\t", "|"])
+  separator = one_of<Text>(edit rng, [",", ";", "\t", "|"])
   header = names.map(name => in_any_case(edit rng, name)).join(separator)
   expect list_problem(header)
     == if is_repeated { "the header has more than one {repeated} column" } else { "" }
@@ -141,7 +141,7 @@ test "any list reads back as the same picks, whatever the holes are called" (see
     "from",
   ]
   for _ in 0..4 {
-    name = List.filled_by(1 + rng.below(4), _ => model.one_of(edit rng, parts)).join("")
+    name = List.filled_by(1 + rng.below(4), _ => one_of(edit rng, parts)).join("")
     if not name.is_blank() { _ = names.add(name.trim()) }
   }
 
@@ -181,13 +181,7 @@ test "each bag's row has what the tables say of its centimeters" (seed: u32) {
   for (_, top, bottom) in picked.ranges() {
     for (from, to) in model.bags_between(top, bottom, limit) {
       blend = slow.blend(from, to)
-      grade = if blend.sampled > 0 {
-        decimal(blend.copper / blend.sampled / 10, 3)
-      } else {
-        Text("")
-      }
-
-      mass = decimal(blend.sampled * 42 / 100, 1)
+      (grade, mass) = (grade_text(blend) else "", mass_text(blend))
       rows.push("{decimal(from, 2)},{decimal(to, 2)},{decimal(blend.sampled, 2)},{grade},{mass}")
     }
   }

@@ -266,6 +266,19 @@ pub fn Model.longest_without_ore(self, top: Int, bottom: Int, chosen: Grade) -> 
   longest
 }
 
+// Writes `units` with a point before its last `places` digits.
+pub fn decimal(units: Int, places: Int) -> Text {
+  "{units / 10.pow(places)}.{(units % 10.pow(places)).zero_pad(places)}"
+}
+
+// Returns the blend's percent of copper, rounded down to 3 decimals, or none if it has no sample.
+pub fn grade_text(blend: Blend) -> Text? {
+  if blend.sampled == 0 { none } else { decimal(blend.copper / blend.sampled / 10, 3) }
+}
+
+// Returns its kilograms at 4.2 to the meter, rounded down to 1 decimal.
+pub fn mass_text(blend: Blend) -> Text { decimal(blend.sampled * 42 / 100, 1) }
+
 // Returns the number in units of its last place, or none unless that's a whole number up to `most`.
 // It only knows what a few characters can spell.
 pub fn plain_number(text: Str, places: Int, most: Int) -> Int? {

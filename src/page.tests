@@ -1,8 +1,8 @@
 import random
-import ./exports { decimal, random_holes }
+import ./exports { random_holes }
 import ./fixtures { banded_hole, holes_from, sample_holes, table_of, two_picks }
 import ./holes { Hole }
-import ./model { Model, Picked }
+import ./model { Model, Picked, decimal, grade_text, mass_text }
 import ./pictures { composite_line }
 import ./viewer { Viewer, between }
 
@@ -138,16 +138,9 @@ test "the page has what the tables say of the centimeters that were picked" (see
   var rows = List<Text>(), rocks = Map<Text, Int>(), lost = 0, unassayed = 0, unlogged = 0
   for (hole, top, bottom) in picked.ranges() {
     blend = models[hole].blend(top, bottom)
-    grade = if blend.sampled > 0 {
-      decimal(blend.copper / blend.sampled / 10, 3)
-    } else {
-      Text("no grade")
-    }
-
+    grade = grade_text(blend) else "no grade"
     depths = "{named[hole].name} {decimal(top, 2)} {decimal(bottom, 2)}"
-    rows.push(
-      "{depths.trim()} {decimal(blend.sampled, 2)} {grade} {decimal(blend.sampled * 42 / 100, 1)}"
-    )
+    rows.push("{depths.trim()} {decimal(blend.sampled, 2)} {grade} {mass_text(blend)}")
     (lost, unassayed, unlogged) =
       (lost + blend.lost, unassayed + blend.unassayed, unlogged + blend.unlogged)
     for (rock, length) in models[hole].rocks(top, bottom) { rocks.get_or_insert(rock, 0) += length }

@@ -1,8 +1,7 @@
 // Reads a screen as a user would, by its headings, and checks all of it against the model.
 import extra/tui { Frame, Style }
 import ./blends { Blend }
-import ./exports { decimal }
-import ./model { Model, Picked, plain_number }
+import ./model { Model, Picked, decimal, grade_text, mass_text, plain_number }
 import ./stretches { Criteria, Stretch }
 
 // What the screen should be showing. The scale isn't here, since it may change nothing else.
@@ -63,7 +62,9 @@ pub fn scale_of(frame: Frame) -> Int {
   number(lines_of(frame)[0].text().cut_last('=').1?.trim().trim_suffix(" m") else "", 2)
 }
 
-fn grade_text(blend: Blend) -> Text { decimal(blend.copper / blend.sampled / 10, 3) }
+fn grade_in_words(blend: Blend) -> Text {
+  grade_text(blend).map(grade => "{grade}% Cu") else "no grade"
+}
 
 // Returns the line for the picks of these holes, at 4.2 kg to the meter, or none if there are none.
 pub fn composite_line(models: [Model], picked: Picked) -> Text? {
@@ -76,9 +77,8 @@ pub fn composite_line(models: [Model], picked: Picked) -> Text? {
 
   count = picked.ranges().size
   if count == 0 { return none }
-  grade = if blend.sampled > 0 { "{grade_text(blend)}% Cu" } else { "no grade" }
-  "Composite: {count.with_noun("pick")}, {decimal(blend.sampled, 2)} m sampled, {grade}, "
-    + "{decimal(blend.sampled * 42 / 100, 1)} kg"
+  "Composite: {count.with_noun("pick")}, {decimal(blend.sampled, 2)} m sampled, "
+    + "{grade_in_words(blend)}, {mass_text(blend)} kg"
 }
 
 fn eighths_in(bar: Str) -> Int {
@@ -178,7 +178,7 @@ fn check_loss(strip: Str, blend: Blend, length: Int) {
 }
 
 fn Expected.check_grade(self, row: Line, columns: Columns, blend: Blend) {
-  if blend.sampled == 0 {
+  figure = grade_text(blend) else {
     why = if blend.unassayed > 0 {
       "no assay"
     } else if blend.unlogged > 0 {
@@ -191,8 +191,7 @@ fn Expected.check_grade(self, row: Line, columns: Columns, blend: Blend) {
     return
   }
 
-  expect row.text(columns.grade, columns.bar)
-    == grade_text(blend) + if blend.unassayed > 0 { "*" } else { "" }
+  expect row.text(columns.grade, columns.bar) == figure + if blend.unassayed > 0 { "*" } else { "" }
   grade = blend.copper / blend.sampled
   (bar, width) = (row.text(columns.bar, columns.outline), columns.outline - columns.bar)
   if grade > columns.full_bar {
@@ -230,7 +229,8 @@ fn Expected.check_outline(
     if from >= top or is_top_row {
       // A label's length is that of the core that its grade is a blend of.
       blend = @model.blend(from, to)
-      labels.push((at + 1, "{decimal(blend.sampled, 2)} m {grade_text(blend)}%"))
+      grade = grade_text(blend) else panic("a stretch has a sample")
+      labels.push((at + 1, "{decimal(blend.sampled, 2)} m {grade}%"))
     }
   }
 
@@ -248,7 +248,7 @@ fn Expected.check_summary(self, lines: [Line]) {
   (top, bottom) = (min(@a, @b), max(@a, @b))
   blend = @model.blend(top, bottom)
   var headline = "A {decimal(@a, 2)} to B {decimal(@b, 2)}  {decimal(bottom - top, 2)} m blends to "
-  headline += if blend.sampled > 0 { "{grade_text(blend)}% Cu" } else { "no grade" }
+  headline += grade_in_words(blend)
   for at, stretch in @stretches {
     if stretch.span.top == top and stretch.span.bottom == bottom {
       headline += "  #{at + 1}, waste run {decimal(stretch.longest_waste, 2)} m"

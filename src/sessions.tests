@@ -3,9 +3,9 @@ import random { Rng }
 import extra/term_ui as ui
 import extra/tui { Frame }
 import ./app { App }
-import ./exports { NamedTables, decimal, exports_of, random_holes }
+import ./exports { NamedTables, exports_of, random_holes }
 import ./fixtures { holes_from }
-import ./model { Model, Picked, one_of, random_criteria }
+import ./model { Model, Picked, decimal, one_of, random_criteria }
 import ./pictures { Expected, composite_line, scale_of }
 import ./search { find_stretches }
 import ./stretches { Criteria }

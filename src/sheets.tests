@@ -1,7 +1,7 @@
 import random { Rng }
-import ./exports { Cells, NamedTables, decimal, exports_of, random_holes }
+import ./exports { Cells, NamedTables, exports_of, random_holes }
 import ./fixtures { files, holes_from, holes_named }
-import ./model { Tables, one_of, plain_number }
+import ./model { Tables, decimal, one_of, plain_number }
 
 // Returns why the table whose values are in `column` is refused, or nothing if it's accepted.
 fn table_problem(column: Str, text: Str) -> Text {
