@@ -1,7 +1,5 @@
-import ./app { App }
 import ./fixtures { rich_and_poor_holes, sample_holes, two_picks }
-import ./view { Screen }
-import ./viewer { Viewer, between, default_criteria }
+import ./viewer { Viewer, between }
 
 test "picks from two holes make one blend, which outlasts the stretches" {
   var viewer = Viewer.new(sample_holes())
@@ -13,8 +11,7 @@ test "picks from two holes make one blend, which outlasts the stretches" {
 }
 
 test "the mass comes from the whole sampled length" {
-  var viewer = Viewer.new(sample_holes())
-  viewer.screen = Screen.new(App.new(sample_holes(), default_criteria, kg_per_m: 8.55))
+  var viewer = Viewer.new(sample_holes(), kg_per_m: 8.55)
   expect viewer.text_after("nc]nc").contains("41.79 m sampled, 1.029% Cu, 357.3 kg")
 }
 

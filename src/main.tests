@@ -171,7 +171,7 @@ fn write_sample() { write_tables(sample_rocks, sample_grades, sample_recovery) }
 // Loads the files as main does, but needs no terminal, so that several runs can be open at once.
 fn start_run(options: [Text] = []) -> Viewer {
   Env.arguments = ["rocks.csv", "grades.csv", "recovery.csv"] + options
-  Viewer { screen: load_screen(cli.read<Options>("striplog")), session: ui.Session.new((80, 24)) }
+  Viewer.of(load_screen(cli.read<Options>("striplog")), (80, 24))
 }
 
 test "a list that was written by hand can be saved over, and so can each name in turn" {
@@ -186,6 +186,17 @@ test "a list that was written by hand can be saved over, and so can each name in
   for name in ["picks.csv", "b.csv"] {
     expect start_run(["--picks", name]).text_after("").contains(two_picks)
   }
+}
+
+test "a list that was loaded can be replaced, even if it has since been removed" {
+  run_as_written()
+  write_sample()
+  io.save("old.csv", "BHID;From;To\n")
+  var run = start_run(["--picks", "old.csv"])
+  if each(true, false) { io.remove("old.csv") }
+  expect run.text_after("ncs\r").contains("Saved 1 pick to old.csv")
+  expect io.read_text("old.csv")
+    == "hole,from,to,sampled_m,cu_pct,kg\nDH-01,26.00,48.00,19.67,1.228,82.6\n"
 }
 
 const has_changed = "Not saved: the file has changed, so save under another name"

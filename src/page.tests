@@ -4,12 +4,7 @@ import ./fixtures { banded_hole, holes_from, sample_holes, table_of, two_picks }
 import ./holes { Hole }
 import ./model { Model, Picked, decimal, grade_text, mass_text }
 import ./pictures { composite_line }
-import ./viewer { Viewer, between }
-
-const up = "\x1b[A"
-const down = "\x1b[B"
-const page_down = "\x1b[6~"
-const escape = "\x1b"
+import ./viewer { Viewer, between, down, end_key, escape, home, page_down, up }
 
 // Returns the screen's lines, with no arrows and one space between their parts.
 fn Viewer.lines_after(edit self, keys: Str) -> List<Text> {
@@ -61,7 +56,7 @@ test "Enter shows the chosen pick in the strips" {
   expect first.starts_with("DH-01") and first.contains("A 26.00 to B 48.00")
   second = viewer.text_after("v{down}{down}{up}{down}\r")
   expect second.starts_with("DH-02") and second.contains("A 40.00 to B 64.00")
-  zoomed = viewer.text_after("\x1b[F++++v{down}\r")
+  zoomed = viewer.text_after("{end_key}++++v{down}\r")
   expect zoomed.contains("A 40.00 to B 64.00") and zoomed.contains("40.00●")
 }
 
@@ -92,7 +87,7 @@ test "all of a long page can be reached on the smallest screen" {
 
   // The last pick is still chosen, but it has scrolled away.
   expect viewer.text_after("x\r").starts_with("Composite: 200 picks")
-  expect viewer.lines_after("\x1b[H")[3].starts_with("> 0.00 1.00")
+  expect viewer.lines_after(home)[3].starts_with("> 0.00 1.00")
 }
 
 test "a name of any length can be read" {

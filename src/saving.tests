@@ -1,14 +1,12 @@
 import file_details
 import system { FakeDisk }
 import tasks
-import ./app { App }
 import ./fixtures { hole_of_meters, sample_holes, two_picks }
 import ./holes { Hole }
 import ./picks { Pick }
 import ./spans { Span }
 import ./units { Meters }
-import ./view { Screen }
-import ./viewer { Viewer, default_criteria }
+import ./viewer { Viewer, down, escape }
 
 const header = "hole,from,to,sampled_m,cu_pct,kg\n"
 const first_row = "DH-01,26.00,48.00,19.67,1.228,82.6\n"
@@ -37,7 +35,7 @@ test "s offers picks.csv, and Enter saves the list there" {
 test "Escape cancels, and the letters of a name aren't commands" {
   var viewer = Viewer.new(sample_holes())
   before = viewer.text_after("nc")
-  expect viewer.text_after("sxq]v\x1b") == before and not viewer.session.has_quit()
+  expect viewer.text_after("sxq]v{escape}") == before and not viewer.has_quit()
   expect Fs.files.keys() == ["grades.csv"]
 }
 
@@ -49,18 +47,8 @@ test "the last name is offered, and any that this run saved can be replaced" {
     .contains("Save the list as shed/trial 2.csv")
   expect io.read_text("picks.csv") == header
     and io.read_text("shed/trial 2.csv") == header + first_row
-  expect viewer.text_after("\x1b]ncspicks.csv\r").contains("Saved 2 picks to picks.csv")
+  expect viewer.text_after("{escape}]ncspicks.csv\r").contains("Saved 2 picks to picks.csv")
   expect io.read_text("picks.csv") == header + first_row + second_row
-}
-
-test "a list that was loaded can be replaced, even if it has since been removed" {
-  run_as_written()
-  loaded = ListFile { name: "old.csv", text: "BHID;From;To\n" }
-  if each(true, false) { io.save("old.csv", loaded.text) }
-  var viewer = Viewer.new(sample_holes())
-  viewer.screen = Screen.new(App.new(sample_holes(), default_criteria), loaded)
-  expect viewer.text_after("ncs\r").contains("Saved 1 pick to old.csv")
-  expect io.read_text("old.csv") == header + first_row
 }
 
 test "a save that's refused says why, and changes no file and no pick" {
@@ -87,7 +75,7 @@ test "a save that's refused says why, and changes no file and no pick" {
   }
 
   expect Fs.files == files and viewer.text_after("s").contains("Save the list as mine.csv")
-  _ = viewer.press("\x1b")
+  _ = viewer.press(escape)
   expect not viewer.quits_at_once()
 }
 
@@ -156,7 +144,7 @@ test "q warns just when the picks differ from those last saved" {
     ("ncx", true),
     ("nc]nc", false),
     ("nc]ncv", false),
-    ("nc]ncs\x1b", false),
+    ("nc]ncs{escape}", false),
     ("nc]ncs\r", true),
     ("nc]ncs\rxc", true),
     ("nc]ncs\rx", false),
@@ -170,30 +158,24 @@ test "q warns just when the picks differ from those last saved" {
 test "a second q quits, even on a screen that's too small" {
   var viewer = Viewer.new(sample_holes())
   _ = viewer.press("nc")
-  viewer.session.resize(each((80, 16), (79, 15)))
-  expect viewer.text_after("q").contains("unsaved picks") and not viewer.session.has_quit()
+  viewer.resize(each((80, 16), (79, 15)))
+  expect viewer.text_after("q").contains("unsaved picks") and not viewer.has_quit()
   _ = viewer.press("q")
-  expect viewer.session.has_quit()
+  expect viewer.has_quit()
 }
 
 test "any other key only dismisses the warning" {
   var viewer = Viewer.new(sample_holes())
   before = viewer.text_after("nc" + each("", "v"))
-  key = each("x", "s", "]", "?", "Q", "\r", "\t", "\x1b", "\x1b[B", "\x11")
+  key = each("x", "s", "]", "?", "Q", "\r", "\t", escape, down, "\x11")
   expect viewer.text_after("q{key}") == before and not viewer.quits_at_once()
-}
-
-fn sample_viewer(bag_length: BagLength) -> Viewer {
-  var viewer = Viewer.new(sample_holes())
-  viewer.screen = Screen.new(App.new(sample_holes(), default_criteria), none, bag_length)
-  viewer
 }
 
 const two_bags = "DH-01,26.00,37.00,9.81,1.134,41.2\nDH-01,37.00,48.00,9.86,1.322,41.4\n"
 
 test "with a bag length, a save lists the bags and gives both counts" {
   run_as_written()
-  var viewer = sample_viewer(12)
+  var viewer = Viewer.new(sample_holes(), bag_length: 12)
   expect viewer.text_after(each("nc]nc", "]nc[nc", "nc]ncv", "ncs\r]nc")).contains(two_picks)
   expect viewer.text_after("s\r").contains("Saved 2 picks in 4 bags to picks.csv")
   expect viewer.quits_at_once()
@@ -215,21 +197,21 @@ test "a pick is saved in the fewest bags that fit" {
     """
   (centimeters, count, rows) =
     each((500, "5 bags", five_bags), (2200, "1 bag", first_row), (2199, "2 bags", two_bags))
-  var viewer = sample_viewer(Meters.units(centimeters))
+  var viewer = Viewer.new(sample_holes(), bag_length: Meters.units(centimeters))
   expect viewer.text_after("ncs\r").contains("Saved 1 pick in {count} to picks.csv")
   expect io.read_text("picks.csv") == header + rows
 }
 
 test "no picks make no bags" {
   run_as_written()
-  var viewer = sample_viewer(5)
+  var viewer = Viewer.new(sample_holes(), bag_length: 5)
   expect viewer.text_after("s\r").contains("Saved 0 picks in 0 bags to picks.csv")
   expect io.read_text("picks.csv") == header
 }
 
 test "a bag length changes nothing in the strips or on the page, even after a save" {
   run_as_written()
-  var plain = Viewer.new(sample_holes()), bagged = sample_viewer(5)
+  var plain = Viewer.new(sample_holes()), bagged = Viewer.new(sample_holes(), bag_length: 5)
   for keys in ["", "nc", "]nc", "v", "\r"] {
     expect bagged.text_after(keys) == plain.text_after(keys)
   }

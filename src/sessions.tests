@@ -1,8 +1,6 @@
 // Follows random tables from their files' text to the screen.
 import random { Rng }
-import extra/term_ui as ui
 import extra/tui { Frame }
-import ./app { App }
 import ./exports { NamedTables, exports_of, random_holes }
 import ./fixtures { holes_from }
 import ./model { Model, Picked, decimal, one_of, random_criteria }
@@ -10,8 +8,7 @@ import ./pictures { Expected, composite_line, scale_of }
 import ./search { find_stretches }
 import ./stretches { Criteria }
 import ./units
-import ./view { Screen }
-import ./viewer { Viewer }
+import ./viewer { Viewer, down, end_key, escape, home, left, right, up }
 
 // Returns the viewer, and the holes in the order that the rocks' file first names them.
 fn open_random_holes(edit rng: Rng, criteria: Criteria) -> (Viewer, List<NamedTables>) {
@@ -19,11 +16,7 @@ fn open_random_holes(edit rng: Rng, criteria: Criteria) -> (Viewer, List<NamedTa
   files = exports_of(edit rng, holes)
   texts = files.map(export => export.write(edit rng).0)
   loaded = holes_from(texts[0], texts[1], texts[2])
-  viewer = Viewer {
-    screen: Screen.new(App.new(loaded, criteria)),
-    session: ui.Session.new(random_size(edit rng)),
-  }
-
+  viewer = Viewer.new(loaded, random_size(edit rng), criteria)
   (viewer, holes.sorted_by(hole => files[0].rows.find_where(row => row.hole == hole.name) else 0))
 }
 
@@ -63,7 +56,7 @@ test "at every scale, each row and the blend between the cursors are what the fi
   expect scale_of(frame) == 1
   for key in "\t-z-f".chars {
     expected.check(viewer.press("{key}"))
-    viewer.session.resize(random_size(edit rng))
+    viewer.resize(random_size(edit rng))
     expected.check(viewer.press(""))
   }
 }
@@ -89,9 +82,6 @@ type Action =
   | zoom
   | add_pick
   | remove_pick
-
-const up = "\x1b[A"
-const down = "\x1b[B"
 
 fn User.depth(self) -> Int {
   if @is_on_b { @expected.b } else { @expected.a }
@@ -166,7 +156,7 @@ fn User.act(edit self, edit rng: Rng, scale: Int) -> Text {
     }
     :undo_steps => {
       steps = one_of<Text>(edit rng, [up, down]).repeat(rng.below(3))
-      "{one_of(edit rng, "abglw".char_list())}{steps}\x1b"
+      "{one_of(edit rng, "abglw".char_list())}{steps}{escape}"
     }
     :change_hole => {
       (key, places) = one_of<(Text, Int)>(edit rng, [("]", 1), ("[", -1)])
@@ -196,10 +186,10 @@ fn User.act(edit self, edit rng: Rng, scale: Int) -> Text {
       (key, goal) = one_of<(Text, Int)>(edit rng, [
         (up, (depth - 1).floor_div(scale) * scale),
         (down, (depth / scale + 1) * scale),
-        ("\x1b[D", boundaries.last_where(each => each < depth) else depth),
-        ("\x1b[C", boundaries.first_where(each => each > depth) else depth),
-        ("\x1b[H", 0),
-        ("\x1b[F", units.max_depth),
+        (left, boundaries.last_where(each => each < depth) else depth),
+        (right, boundaries.first_where(each => each > depth) else depth),
+        (home, 0),
+        (end_key, units.max_depth),
       ])
       @move_to(goal)
       key
