@@ -1,10 +1,8 @@
+// Saving from one run. What happens once somebody else has changed the list is in
+// changed_lists.tests.
 import file_details
 import system { FakeDisk }
-import tasks
-import ./fixtures { hole_of_meters, sample_holes, two_picks }
-import ./holes { Hole }
-import ./picks { Pick }
-import ./spans { Span }
+import ./fixtures { sample_holes, two_picks }
 import ./units { Meters }
 import ./viewer { Viewer, down, escape }
 
@@ -77,39 +75,6 @@ test "a save that's refused says why, and changes no file and no pick" {
   expect Fs.files == files and viewer.text_after("s").contains("Save the list as mine.csv")
   _ = viewer.press(escape)
   expect not viewer.quits_at_once()
-}
-
-test "notes that were added to a saved list aren't destroyed" {
-  run_as_written()
-  var viewer = Viewer.new(sample_holes())
-  _ = viewer.press("ncs\r")
-  changed = each("hole,from,to,note\nDH-01,26,48,tray 9 is wet\n", grades, "Call the shed.")
-  io.save("picks.csv", changed)
-  expect viewer.text_after("]ncs\r").contains("Not saved: the file has changed")
-  expect io.read_text("picks.csv") == changed
-}
-
-// Saves the hole's top `length` centimeters over a list that was loaded with no picks.
-fn replaces_empty_list(length: Int) -> Bool {
-  holes: List<Hole> = [hole_of_meters([(10_000, 100)])]
-  var composite = Composite.new(Frozen.of(holes), units.half_hq_core, Picks.new())
-  var saver = Saver.new(none)
-  saver.remember(ListFile { name: "picks.csv", text: "from,to\n" }, composite)
-  composite.add(Pick { hole: 0, span: Span.between(0, length) })
-  saver.save("picks.csv", composite) catch _ { return false }
-  true
-}
-
-// This has no screens, so that it's short enough to try in many orders.
-test "of two saves at the same time, just one works, even if the list was deleted" {
-  if each(true, false) { io.save("picks.csv", "from,to\n") }
-  (half, whole) = simulate(
-    only: [],
-    () => tasks.all(() => replaces_empty_list(50), () => replaces_empty_list(100)),
-  )
-  expect half != whole
-  expect io.read_text("picks.csv").lines()[1..]
-    == [if half { "0.00,0.50,0.50,1.000,2.1" } else { "0.00,1.00,1.00,1.000,4.2" }]
 }
 
 test "a full disk leaves the old list" {

@@ -1,7 +1,7 @@
 import random
 import ./fixtures { holes_from, sample_holes }
-import ./viewer { Viewer, down, end_key, escape, home, left, page_down, page_up, right, up }
 import ./holes { Hole }
+import ./viewer { Viewer, down, end_key, escape, home, left, page_down, page_up, right, up }
 
 // Twelve meters that have each kind of missing core.
 fn small_hole() -> List<Hole> {
