@@ -112,6 +112,21 @@ test "a changed list isn't replaced until it's put back or deleted" {
   expect io.read_text("picks.csv") == saved
 }
 
+test "a list that was changed to just what a save would write isn't replaced either" {
+  run_as_written()
+  write_sample()
+  var run = start_run()
+  _ = run.press("ncs\r]nc")
+  changed = io.read_text("picks.csv") + "DH-02,40.00,64.00,22.12,0.852,92.9\n"
+  io.save("picks.csv", changed)
+  expect run.text_after("s\r").contains(has_changed)
+  expect run.text_after("q").contains("unsaved picks")
+
+  // The picks are once more those last saved, which is all that q goes by.
+  expect run.text_after("zxs\r").contains(has_changed) and run.quits_at_once()
+  expect io.read_text("picks.csv") == changed
+}
+
 test "a hole column that was added to a list with none stays" {
   run_as_written()
   write_tables("from,to,rock\n0,12,A", "from,to,cu\n0,12,1", "from,to,recovered\n0,12,12")

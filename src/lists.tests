@@ -76,6 +76,10 @@ test "a repeated figure is named even if there are other columns too" {
   expect list_problem("hole,from,to,note,kg,KG") == "the header has more than one kg column"
 }
 
+test "a repeated figure is named before a depth that's missing" {
+  expect list_problem("hole,from,kg,KG") == "the header has more than one kg column"
+}
+
 test "a list needs its depths, and a hole column just when the tables have one" {
   expect list_problem("") == "the header has no from column (it needs from and to)"
   expect list_problem("from,to") == "the header has no hole column, but the tables have one"

@@ -172,6 +172,30 @@ pub fn start_run(options: [Text] = []) -> Viewer {
   Viewer.of(load_screen(cli.read<Options>("striplog")), (80, 24))
 }
 
+test "a list doesn't remember the mass of a meter" {
+  run_as_written()
+  write_sample()
+  var first = start_run(["--kg-per-m", "8.55"])
+  _ = first.press("ncs\r")
+  expect first.quits_at_once()
+  expect io.read_text("picks.csv").lines()[1..] == ["DH-01,26.00,48.00,19.67,1.228,168.1"]
+
+  expect start_run(["--picks", "picks.csv"]).text_after("s\r").contains("1.228% Cu, 82.6 kg")
+  expect io.read_text("picks.csv").lines()[1..] == ["DH-01,26.00,48.00,19.67,1.228,82.6"]
+}
+
+test "of two lists, only the last is loaded" {
+  run_as_written()
+  write_sample()
+  io.save("a.csv", "hole,from,to\nDH-01,26,48\n")
+  io.save("b.csv", "hole,from,to\nDH-02,40,64\n")
+  var run = start_run(["--picks", "a.csv", "--picks", "b.csv"])
+  expect run.text_after("").contains("Composite: 1 pick, 22.12 m sampled")
+  expect run.text_after("s").contains("Save the list as b.csv")
+  expect run.text_after("a.csv\r")
+    .contains("Not saved: that file exists, and this run didn't load or save it (a.csv)")
+}
+
 test "a list that has a heading twice is refused" {
   run_as_written()
   write_sample()

@@ -6,15 +6,6 @@ import ./model { Model, Picked, decimal, grade_text, mass_text }
 import ./pictures { composite_line }
 import ./viewer { Viewer, between, down, end_key, escape, home, page_down, up }
 
-// Returns the screen's lines, with no arrows and one space between their parts.
-fn Viewer.lines_after(edit self, keys: Str) -> List<Text> {
-  @text_after(keys)
-    .replace("↑", " ")
-    .replace("↓", " ")
-    .lines()
-    .map(line => line.words().list().join(" "))
-}
-
 // Returns each line that's seen, from now until the key changes nothing, with no mark of a choice.
 fn Viewer.read_on(edit self, key: Str) -> List<Text> {
   var seen = Set<Text>(), lines = @lines_after("")

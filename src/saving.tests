@@ -2,7 +2,7 @@
 // changed_lists.tests.
 import file_details
 import system { FakeDisk }
-import ./fixtures { sample_holes, two_picks }
+import ./fixtures { holes_from, sample_holes, two_picks }
 import ./units { Meters }
 import ./viewer { Viewer, down, escape }
 
@@ -35,6 +35,41 @@ test "Escape cancels, and the letters of a name aren't commands" {
   before = viewer.text_after("nc")
   expect viewer.text_after("sxq]v{escape}") == before and not viewer.has_quit()
   expect Fs.files.keys() == ["grades.csv"]
+}
+
+test "the help, the name and the warning each go back to the page as it was" {
+  var viewer = Viewer.new(sample_holes())
+  before = viewer.press("nc]ncvj")
+  expect before.text().contains("> DH-02")
+  for keys in ["?{escape}", "?q", "sx{escape}", "qx"] {
+    expect viewer.press(keys).runs() == before.runs()
+  }
+
+  expect Fs.files.keys() == ["grades.csv"] and not viewer.has_quit()
+  expect viewer.text_after("kx").contains("Composite: 1 pick, 22.12 m sampled, 0.852% Cu, 92.9 kg")
+}
+
+test "a name that's half typed outlasts a small terminal, and a warning there" {
+  run_as_written()
+  var viewer = Viewer.new(sample_holes())
+  _ = viewer.press("ncstri")
+  viewer.resize((79, 24))
+  expect viewer.text_after("").contains("needs 80 columns")
+  is_warned = each(false, true)
+  if is_warned { _ = viewer.press("q") }
+
+  viewer.resize((80, 24))
+  expect viewer.text_after("").contains("unsaved picks") == is_warned
+  expect viewer.text_after(if is_warned { "x" } else { "" }).contains("Save the list as tri ")
+  expect viewer.text_after("al.csv\r").contains("Saved 1 pick to trial.csv")
+}
+
+test "spaces around a name are dropped, and spaces alone take the name that's offered" {
+  run_as_written()
+  var viewer = Viewer.new(sample_holes())
+  expect viewer.text_after("ncs  b.csv  \r").lines().last() == "Saved 1 pick to b.csv"
+  expect viewer.text_after("s   \r").lines().last() == "Saved 1 pick to b.csv"
+  expect Fs.files.keys().sorted() == ["b.csv", "grades.csv"]
 }
 
 test "the last name is offered, and any that this run saved can be replaced" {
@@ -183,4 +218,30 @@ test "a bag length changes nothing in the strips or on the page, even after a sa
 
   expect bagged.text_after("s\r").contains("Saved 2 picks in 10 bags")
   for keys in ["z", "v", "x", "\r"] { expect bagged.text_after(keys) == plain.text_after(keys) }
+}
+
+test "core with no grade, rock type or hole name is worded alike everywhere, and saved" {
+  run_as_written()
+  holes = holes_from("from,to,rock\n0,4,A", "from,to,cu\n0,10,", "from,to,recovered\n0,8,6")
+  var viewer = Viewer.new(holes, bag_length: 5)
+  strips = viewer.text_after("c")
+  expect strips.contains("10.00 m blends to no grade")
+  expect strips.contains("4.00 m A, 6.00 m rock not logged")
+  expect viewer.lines_after("v")[2..9] == [
+    "From m To m Sampled m Cu % kg",
+    "> 0.00 10.00 0.00 no grade 0.0",
+    "",
+    "Rock types, by drilled length",
+    "4.00 m A",
+    "6.00 m rock not logged",
+    "",
+  ]
+
+  expect viewer.text_after("s\r").contains("Saved 1 pick in 2 bags to picks.csv")
+  expect io.read_text("picks.csv") == """
+    from,to,sampled_m,cu_pct,kg
+    0.00,5.00,0.00,,0.0
+    5.00,10.00,0.00,,0.0
+
+    """
 }

@@ -118,6 +118,12 @@ test "each cursor moves by rows and by boundaries, and they may cross" {
     .contains("A 7.00 to B 3.00  4.00 m blends to 1.066% Cu")
 }
 
+test "j, k and = do what the arrows and + do" {
+  frame = Viewer.new(sample_holes()).press("jjjk=")
+  expect frame.runs() == Viewer.new(sample_holes()).press("{down.repeat(3)}{up}+").runs()
+  expect frame.text().contains("1 row = 10.00 m") and frame.text().contains("A 40.00 to B 240.00")
+}
+
 test "cursors around lost core have no grade" {
   screen = Viewer.new(small_hole()).text_after("{down.repeat(7)}\t{up.repeat(4)}")
   expect screen.contains("1.00 m blends to no grade") and screen.contains("\n1.00 m lost\n")

@@ -47,6 +47,15 @@ pub fn Viewer.press(edit self, keys: Str) -> Frame {
 
 pub fn Viewer.text_after(edit self, keys: Str) -> Text { @press(keys).text() }
 
+// Returns the screen's lines, with no arrows and one space between their parts.
+pub fn Viewer.lines_after(edit self, keys: Str) -> List<Text> {
+  @text_after(keys)
+    .replace("↑", " ")
+    .replace("↓", " ")
+    .lines()
+    .map(line => line.words().list().join(" "))
+}
+
 pub fn Viewer.resize(edit self, size: (Int, Int)) { @session.resize(size) }
 
 pub fn Viewer.has_quit(self) -> Bool { @session.has_quit() }
