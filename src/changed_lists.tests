@@ -9,8 +9,8 @@ import ./holes { Hole }
 import ./main { disk_with_tables, start_run, write_sample, write_tables }
 import ./model { one_of }
 import ./picks { Pick, Picks }
+import ./problems { Problem }
 import ./saving { ListFile, Saver }
-import ./sheets { Problem }
 import ./spans { Span }
 import ./units
 import ./viewer { Viewer, between }

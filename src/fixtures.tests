@@ -1,6 +1,7 @@
 // The tables and holes that tests share. Random ones are in model.tests, and exports.tests writes
 // those as CSV.
 import ./holes { Hole }
+import ./matching
 import ./sheets
 import ./spans { Span }
 import ./tables { Interval, Table }
@@ -31,7 +32,7 @@ pub const files: [Str; 3] = ["rocks.csv", "grades.csv", "recovery.csv"]
 
 // Reads the text of three tables, as the program does.
 pub fn holes_from(rocks: Str, grades: Str, recovery: Str) -> List<Hole> {
-  sheets.holes_of(
+  matching.holes_of(
     sheets.read_rocks(rocks),
     sheets.read_grades(grades),
     sheets.read_recovery(recovery),

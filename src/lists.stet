@@ -2,9 +2,10 @@
 import csv
 import ./bags { BagLength }
 import ./composite { Composite }
+import ./csv_rows { Header }
 import ./holes { Hole }
 import ./picks { Pick, Picks }
-import ./sheets { Header, Problem }
+import ./problems { Problem }
 import ./units { meters, percent }
 
 const depth_headings: [Str; 2] = ["from", "to"]
@@ -63,7 +64,7 @@ pub fn read(text: Str, holes: [Hole]) -> Picks {
 
   var positions = Map<Text, Size>(), rows = List<Row>()
   for at, hole in holes { positions[hole.name] = at }
-  sheets.each_row(text, header, Set.of(positions.keys()), (line, name, span, _) => {
+  csv_rows.each_row(text, header, Set.of(positions.keys()), (line, name, span, _) => {
     hole = positions.get(name) else fail Problem { message: "the tables have no hole \"{name}\"" }
     whole = holes[hole].span
     if not whole.contains(span) {
@@ -80,7 +81,7 @@ pub fn read(text: Str, holes: [Hole]) -> Picks {
 
 // A file with any other column may be a table or somebody's notes, which a save would destroy.
 fn read_header(text: Str) -> Header {
-  header = sheets.read_header(text, depth_headings, optional: figure_headings)
+  header = csv_rows.read_header(text, depth_headings, optional: figure_headings)
   var others = List<Text>()
   for at, heading in header.headings {
     name = heading.lower_ascii()

@@ -10,10 +10,13 @@ import terminal
 import extra/term_ui as ui
 import ./app { App }
 import ./bags { BagLength }
+import ./csv_rows
 import ./lists
+import ./matching
 import ./picks { Picks }
+import ./problems { Problem }
 import ./saving { ListFile }
-import ./sheets { Problem }
+import ./sheets
 import ./stretches { Criteria }
 import ./units { ChosenMeters, ChosenPercent, KgPerMeter }
 import ./view { Screen }
@@ -39,7 +42,7 @@ const time_to_stop = 5s
 
 fn load<T: Owned>(file: cli.File, read: fn(Str) -> T fails Problem) -> T {
   contents = io.read(file.path()) catch e { fail Problem { message: "{e.unquoted()}" } }
-  read(sheets.text_of(contents)) catch problem {
+  read(csv_rows.text_of(contents)) catch problem {
     fail Problem { message: "{file.text()}: {problem.message}" }
   }
 }
@@ -49,7 +52,7 @@ fn load_screen(options: Options) -> Screen {
   grades = load(options.grades, sheets.read_grades)
   recovery = load(options.recovery, sheets.read_recovery)
   files = [options.rocks.text(), options.grades.text(), options.recovery.text()]
-  holes = sheets.holes_of(rocks, grades, recovery, files)
+  holes = matching.holes_of(rocks, grades, recovery, files)
 
   // A save is compared with the very text that the picks came from, and not with a second reading.
   (listed, list_file) = if options.picks is some(file) {

@@ -5,7 +5,7 @@ import ./bags { BagLength }
 import ./composite { Composite }
 import ./lists
 import ./picks { Picks }
-import ./sheets { Problem }
+import ./problems { Problem }
 
 // A list as it was loaded or saved. `text` is the whole file, byte for byte.
 pub data ListFile { name: Text, text: Text }

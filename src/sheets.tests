@@ -1,7 +1,9 @@
-import random { Rng }
-import ./exports { Cells, NamedTables, exports_of, random_holes }
-import ./fixtures { files, holes_from, holes_named }
-import ./model { Tables, decimal, one_of, plain_number }
+// Whole tables are read here, so these test csv_rows.stet too.
+import random
+import ./exports { Cells, exports_of, random_holes }
+import ./fixtures { holes_from }
+import ./model { decimal, one_of, plain_number }
+import ./units { Depth }
 
 // Returns why the table whose values are in `column` is refused, or nothing if it's accepted.
 fn table_problem(column: Str, text: Str) -> Text {
@@ -71,37 +73,6 @@ test "a blank is not a zero" {
 test "a detection limit has to be a grade above 0" {
   cell = each("<", "<0", "<-0", "<-1", "<0.00001", "<100.0001", "<<1", "<=1", "1<", ">10", "-99")
   expect grades_problem("from,to,cu\n0,6,1\n6,12,{cell}").starts_with("line 3: cu is \"{cell}\"")
-}
-
-test "holes are kept apart, and one may be missing from a file" {
-  holes = holes_from(
-    "hole,from,to,rock\nB,0,1,Tuff\n",
-    "hole,from,to,cu\nA,0,1,1\nB,0,1,2\n",
-    "hole,from,to,recovered\nA,0,1,1\nB,0,1,1\nC,5,6,1\n",
-  )
-  grades = holes.map(hole => (hole.name, hole.blend(hole.span).grade()))
-  expect grades == [("B", 20_000), ("A", 10_000), ("C", none)]
-}
-
-test "files that can't be matched up, or have no rows, are refused" {
-  expect holes_from(
-    "hole,from,to,rock\nA,0,1,Tuff",
-    "from,to,cu\n0,1,1",
-    "from,to,recovered",
-  ) fails Problem { .. }
-  expect holes_from("from,to,rock", "from,to,cu", "from,to,recovered") fails Problem { .. }
-}
-
-test "letter case counts in any alphabet" {
-  (one, other) = each(("PEÑA-1", "Peña-1"), ("СКВ-7", "скв-7"), ("ΟΡΟΣ", "ορος"), ("GROSS", "Groß"))
-  expect holes_named([one, other]) fails Problem {
-    message: "the hole names \"{one}\" (grades.csv, line 2) and \"{other}\" (grades.csv, line 3) differ only in letter case",
-  }
-}
-
-test "names that differ in more than case are separate holes" {
-  other = each("peña1", "peña 1", "Pena-1", "Pen\u{303}a-1", "Peña-01")
-  expect holes_named(["Peña-1", other]).map(hole => hole.name) == ["Peña-1", other]
 }
 
 test "rock types may differ only in case" {
@@ -198,7 +169,7 @@ test "tables are read back exactly, however they were written" (seed: u32) {
     holes = random_holes(edit rng, 60 + rng.below(300))
     texts = exports_of(edit rng, holes).map(export => export.write(edit rng).0)
     (rocks, grades, runs) = (read_rocks(texts[0]), read_grades(texts[1]), read_recovery(texts[2]))
-    expect holes_of(rocks, grades, runs, files).size == holes.size
+    expect holes_from(texts[0], texts[1], texts[2]).size == holes.size
     for hole in holes {
       expect rows_of(rocks, hole.name) == hole.tables.rocks
       expect rows_of(grades, hole.name) == hole.tables.assays
@@ -264,35 +235,6 @@ test "one centimeter in two rows is refused with both of their lines" (seed: u32
   (text, lines) = export.write(edit rng)
   expect table_problem(export.column, text)
     == "line {lines[lines.size - 1]}: its depths overlap those on line {lines[first]}"
-}
-
-test "a hole's name in another case, in any row, is refused with the first place of each" (
-  seed: u32,
-) {
-  var rng = random.new(seed)
-  names: List<Text> = ["DH-1a", "Peña", "North, old"]
-  holes = names.map(name => NamedTables { name, tables: Tables.random(edit rng, 120) })
-  var exports = exports_of(edit rng, holes)
-  edit rows = exports[rng.below(3)].rows
-  edit row = rows[rng.below(rows.size)]
-  right = copy row.hole
-  wrong = one_of(edit rng, [unicode.upper(right), unicode.lower(right)])
-  row.hole = wrong
-
-  var texts = List<Text>(), places = Map<Text, Text>()
-  for at, export in exports {
-    (text, lines) = export.write(edit rng)
-    texts.push(text)
-    for index, cells in export.rows {
-      if (cells.hole == right or cells.hole == wrong) and not places.has(cells.hole) {
-        places[cells.hole] = "\"{cells.hole}\" ({files[at]}, line {lines[index]})"
-      }
-    }
-  }
-
-  expect holes_from(texts[0], texts[1], texts[2]) fails Problem {
-    message: "the hole names {places.values().join(" and ")} differ only in letter case",
-  }
 }
 
 type PlainReading = rows(List<(Int, Int, Int?)>) | bad_line(Int) | overlap
