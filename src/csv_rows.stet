@@ -5,6 +5,10 @@ import ./problems { Problem }
 import ./spans { Span }
 import ./units { Depth, meters }
 
+// A column that one kind of file has, besides those that say where a row is. Its name is in lower
+// case. It can't be there twice, even if it isn't needed.
+pub data Column { name: Str, is_needed: Bool }
+
 // A file's headings, and the positions of those that say where a row is.
 pub data Header {
   separator: csv.Separator,
@@ -13,6 +17,8 @@ pub data Header {
   from: Size,
   to: Size,
 }
+
+pub const depth_headings: [Str; 2] = ["from", "to"]
 
 // A file's hole column is the first of these that it has, wherever that is in its header.
 const hole_headings: [Str; 5] = ["hole", "hole_id", "holeid", "bhid", "dhid"]
@@ -109,24 +115,24 @@ fn read_headings(text: Str, separator: csv.Separator) -> List<Text> {
   if next_row(edit reader) { reader.row.map(cell => Text(cell.trim())) } else { [] }
 }
 
-// `needed` begins with from and to. An `optional` column may be missing, but can't be there twice.
-pub fn read_header(text: Str, needed: [Str], optional: [Str] = []) -> Header {
+// Every file needs from and to, and may have a hole column. `columns` are those of its own kind.
+pub fn read_header(text: Str, columns: [Column]) -> Header {
+  needed =
+    depth_headings[..] + columns.filter(column => column.is_needed).map(column => column.name)
   separator = separator_of(text, needed)
   headings = read_headings(text, separator)
   names = headings.map(heading => heading.lower_ascii())
   hole = hole_headings.first_where(name => names.has(name)) else "hole"
-  for name in [hole] + needed + optional {
+  for name in [hole] + depth_headings[..] + columns.map(column => column.name) {
     if names.count(each => each == name) > 1 {
       fail Problem { message: "the header has more than one {name} column" }
     }
   }
 
-  var positions = List<Size>()
-  for name in needed {
-    positions.push(names.find(name) else fail missing(name, needed))
-  }
-
-  Header { separator, headings, hole: names.find(hole), from: positions[0], to: positions[1] }
+  from = names.find("from") else fail missing("from", needed)
+  to = names.find("to") else fail missing("to", needed)
+  if needed.first_where(name => not names.has(name)) is some(name) { fail missing(name, needed) }
+  Header { separator, headings, hole: names.find(hole), from, to }
 }
 
 pub fn Header.position(self, name: Str) -> Size? {

@@ -2,13 +2,11 @@
 import csv
 import ./bags { BagLength }
 import ./composite { Composite }
-import ./csv_rows { Header }
+import ./csv_rows { Column, Header, depth_headings }
 import ./holes { Hole }
 import ./picks { Pick, Picks }
 import ./problems { Problem }
 import ./units { meters, percent }
-
-const depth_headings: [Str; 2] = ["from", "to"]
 
 // These are never read, since the figures come from today's tables.
 const figure_headings: [Str; 3] = ["sampled_m", "cu_pct", "kg"]
@@ -81,7 +79,8 @@ pub fn read(text: Str, holes: [Hole]) -> Picks {
 
 // A file with any other column may be a table or somebody's notes, which a save would destroy.
 fn read_header(text: Str) -> Header {
-  header = csv_rows.read_header(text, depth_headings, optional: figure_headings)
+  figures = figure_headings.map(name => Column { name, is_needed: false })
+  header = csv_rows.read_header(text, figures)
   var others = List<Text>()
   for at, heading in header.headings {
     name = heading.lower_ascii()

@@ -1,5 +1,5 @@
 // Reads the values in a table of rocks, grades or recovery, which may cover several holes.
-import ./csv_rows { each_row, misfit, read_header, read_meters }
+import ./csv_rows { Column, each_row, misfit, read_header, read_meters }
 import ./problems { Problem }
 import ./spans { Span }
 import ./tables { Interval, Table }
@@ -74,7 +74,7 @@ fn read_sheet<T: Owned + Copy>(
   column: Str,
   read_value: fn(Str, Span) -> T fails Problem,
 ) -> Sheet<T> {
-  header = read_header(text, ["from", "to", column])
+  header = read_header(text, [Column { name: column, is_needed: true }])
   value_at = header.position(column) else panic("the header has every column that's needed")
   var rows = Map<Text, List<Row<T>>>()
   each_row(text, header, Set(), (line, hole, span, cells) => {
