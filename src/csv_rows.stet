@@ -31,18 +31,11 @@ pub fn text_of(contents: [u8]) -> Str {
 }
 
 // Gives `handle` each row's line, hole, span and cells, and adds the line to any problem.
-// `known_holes` has the names that other files have already given.
-pub fn each_row(
-  text: Str,
-  header: Header,
-  known_holes: Set<Text>,
-  handle: fn(Size, Str, Span, [Text]) fails Problem,
-) {
+pub fn each_row(text: Str, header: Header, handle: fn(Size, Str, Span, [Text]) fails Problem) {
   // A named reader would refuse a repeated heading, even in the columns that are ignored.
   var reader = csv.reader(text, header.separator)
   _ = next_row(edit reader)
   reader.max_cells = header.headings.size
-  check_quotes(text, header, known_holes)
 
   while next_row(edit reader) {
     {
@@ -63,41 +56,6 @@ fn next_row(edit reader: csv.Reader) -> Bool {
   reader.next() catch e {
     fail Problem { message: "line {e.line}: {e.kind.message()}" }
   }
-}
-
-// Two ditto marks are valid CSV, for one cell that holds all the rows between them. So this refuses
-// a cell that reaches a later line which looks like a row. It has a reader of its own, since such a
-// cell may be in the header, or leave its row with too many cells.
-fn check_quotes(text: Str, header: Header, known_holes: Set<Text>) {
-  // Most files have no cell that spans lines, and needn't be read twice.
-  if not text.has('"') or text.split('\n').all(line => line.count("\"") % 2 == 0) { return }
-
-  lines = text.lines()
-  var reader = csv.reader(text, header.separator)
-
-  // Text that isn't CSV is refused when the rows are read.
-  while reader.next() catch _ { false } {
-    var line = reader.line
-    for cell in reader.row {
-      // Lines are numbered from 1, so `lines[line]` is the one after the cell begins.
-      last_line = line + cell.count("\n")
-      reaches_a_row = lines[line..last_line].any(later => has_depths(later, header))
-
-      // A hole's name may span lines, and in a saved list its last one goes on with the depths.
-      if reaches_a_row and not known_holes.has(cell.trim()) {
-        fail Problem { message: "line {line}: a quote here seems to swallow a row" }
-      }
-
-      line = last_line
-    }
-  }
-}
-
-// Any number counts, even one that would be refused as a depth.
-fn has_depths(line: Str, header: Header) -> Bool {
-  [header.from, header.to].all(
-    at => line.split(header.separator).get(at)?.trim().to_float() is not none
-  )
 }
 
 // Returns the separator that finds the most of the needed columns in the header, so that neither

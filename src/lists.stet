@@ -6,6 +6,7 @@ import ./csv_rows { Column, Header, depth_headings }
 import ./holes { Hole }
 import ./picks { Pick, Picks }
 import ./problems { Problem }
+import ./quotes
 import ./units { meters, percent }
 
 // These are never read, since the figures come from today's tables.
@@ -60,9 +61,16 @@ pub fn read(text: Str, holes: [Hole]) -> Picks {
     }
   }
 
-  var positions = Map<Text, Size>(), rows = List<Row>()
+  var positions = Map<Text, Size>()
   for at, hole in holes { positions[hole.name] = at }
-  csv_rows.each_row(text, header, Set.of(positions.keys()), (line, name, span, _) => {
+
+  // A hole's name may span lines, and in a saved list its last one goes on with the depths.
+  quotes.each_suspect_cell(text, header, (line, cell) => {
+    if not positions.has(cell) { fail quotes.swallowed_row(line) }
+  })
+
+  var rows = List<Row>()
+  csv_rows.each_row(text, header, (line, name, span, _) => {
     hole = positions.get(name) else fail Problem { message: "the tables have no hole \"{name}\"" }
     whole = holes[hole].span
     if not whole.contains(span) {

@@ -1,6 +1,7 @@
 // Reads the values in a table of rocks, grades or recovery, which may cover several holes.
 import ./csv_rows { Column, each_row, misfit, read_header, read_meters }
 import ./problems { Problem }
+import ./quotes
 import ./spans { Span }
 import ./tables { Interval, Table }
 import ./units { Grade, Length, meters }
@@ -76,8 +77,10 @@ fn read_sheet<T: Owned + Copy>(
 ) -> Sheet<T> {
   header = read_header(text, [Column { name: column, is_needed: true }])
   value_at = header.position(column) else panic("the header has every column that's needed")
+  quotes.each_suspect_cell(text, header, (line, _) => fail quotes.swallowed_row(line))
+
   var rows = Map<Text, List<Row<T>>>()
-  each_row(text, header, Set(), (line, hole, span, cells) => {
+  each_row(text, header, (line, hole, span, cells) => {
     cell = cells[value_at].trim()
     value: T? = if cell.is_empty() { none } else { read_value(cell, span) }
     rows.get_or_insert(hole, []).push(Row { line, interval: Interval { span, value } })

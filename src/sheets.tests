@@ -1,4 +1,4 @@
-// Whole tables are read here, so these test csv_rows.stet too.
+// Whole tables are read here, so these test csv_rows.stet and quotes.stet too.
 import random
 import ./exports { Cells, exports_of, random_holes }
 import ./fixtures { holes_from }
