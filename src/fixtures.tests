@@ -2,7 +2,7 @@
 // those as CSV.
 import ./holes { Hole }
 import ./matching
-import ./sheets
+import ./sheets { Sheet }
 import ./spans { Span }
 import ./tables { Interval, Table }
 import ./units { Depth, Grade, Length }
@@ -28,16 +28,13 @@ pub fn hole_of_meters(samples: [(Grade?, Length?)]) -> Hole {
   Hole.new("", Table.new<Text>(), table_of(assays), table_of(runs))
 }
 
-pub const files: [Str; 3] = ["rocks.csv", "grades.csv", "recovery.csv"]
+// These read a table's text as the program does, from the files named here.
+pub fn rocks_from(text: Str) -> Sheet<Text> { sheets.read_rocks("rocks.csv", text) }
+pub fn grades_from(text: Str) -> Sheet<Grade> { sheets.read_grades("grades.csv", text) }
+pub fn recovery_from(text: Str) -> Sheet<Length> { sheets.read_recovery("recovery.csv", text) }
 
-// Reads the text of three tables, as the program does.
 pub fn holes_from(rocks: Str, grades: Str, recovery: Str) -> List<Hole> {
-  matching.holes_of(
-    sheets.read_rocks(rocks),
-    sheets.read_grades(grades),
-    sheets.read_recovery(recovery),
-    files,
-  )
+  matching.holes_of(rocks_from(rocks), grades_from(grades), recovery_from(recovery))
 }
 
 pub const sample_rocks: Str = embed "../sample/rocks.csv"

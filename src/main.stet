@@ -40,9 +40,10 @@ Options is cli.Cli { rocks as "ROCKS", grades as "GRADES", recovery as "RECOVERY
 // How long the program has to finish after a signal such as SIGTERM.
 const time_to_stop = 5s
 
-fn load<T: Owned>(file: cli.File, read: fn(Str) -> T fails Problem) -> T {
+// `read` is given the file's name and its text.
+fn load<T: Owned>(file: cli.File, read: fn(Str, Str) -> T fails Problem) -> T {
   contents = io.read(file.path()) catch e { fail Problem { message: "{e.unquoted()}" } }
-  read(csv_rows.text_of(contents)) catch problem {
+  read(file.text(), csv_rows.text_of(contents)) catch problem {
     fail Problem { message: "{file.text()}: {problem.message}" }
   }
 }
@@ -51,12 +52,11 @@ fn load_screen(options: Options) -> Screen {
   rocks = load(options.rocks, sheets.read_rocks)
   grades = load(options.grades, sheets.read_grades)
   recovery = load(options.recovery, sheets.read_recovery)
-  files = [options.rocks.text(), options.grades.text(), options.recovery.text()]
-  holes = matching.holes_of(rocks, grades, recovery, files)
+  holes = matching.holes_of(rocks, grades, recovery)
 
   // A save is compared with the very text that the picks came from, and not with a second reading.
   (listed, list_file) = if options.picks is some(file) {
-    load(file, text => (lists.read(text, holes), some(ListFile { name: file.text(), text })))
+    load(file, (name, text) => (lists.read(text, holes), some(ListFile { name, text })))
   } else {
     (Picks.new(), none)
   }

@@ -5,14 +5,8 @@ import ./problems { Problem }
 import ./sheets { Sheet }
 import ./units { Grade, Length }
 
-// Returns every hole that any file names, in the order that they first appear. `files` has the
-// names of the three files, for a message.
-pub fn holes_of(
-  rocks: Sheet<Text>,
-  grades: Sheet<Grade>,
-  recovery: Sheet<Length>,
-  files: [Str; 3],
-) -> List<Hole> {
+// Returns every hole that any file names, in the order that they first appear.
+pub fn holes_of(rocks: Sheet<Text>, grades: Sheet<Grade>, recovery: Sheet<Length>) -> List<Hole> {
   // Each hole has its own three tables, and none is left out or listed twice.
   claim if succeeds {
     every hole in result {
@@ -49,8 +43,11 @@ pub fn holes_of(
   // A row under the wrong spelling would be missing from its hole, and poor rock could be outlined.
   if same_but_for_case(names) is some(pair) {
     spellings = [pair.0, pair.1].map(name => {
-      lines = [rocks.first_line(name), grades.first_line(name), recovery.first_line(name)]
-      "\"{name}\" ({first_place(files, lines)})"
+      place = rocks.place_of(name)
+        else grades.place_of(name)
+        else recovery.place_of(name)
+        else panic("every hole is named by a file")
+      "\"{name}\" ({place})"
     })
 
     fail Problem { message: "the hole names {spellings.join(" and ")} differ only in letter case" }
@@ -79,13 +76,4 @@ fn same_but_for_case(names: [Text]) -> (Text, Text)? {
   }
 
   none
-}
-
-// `lines` has a line for each of the files that names the hole.
-fn first_place(files: [Str; 3], lines: [Size?; 3]) -> Text {
-  for at, found in lines {
-    if found is some(line) { return "{files[at]}, line {line}" }
-  }
-
-  panic("every hole is named by a file")
 }

@@ -1,6 +1,6 @@
 import random
 import ./exports { NamedTables, exports_of }
-import ./fixtures { files, holes_from, holes_named }
+import ./fixtures { holes_from, holes_named }
 import ./model { Tables, one_of }
 
 test "holes are kept apart, and one may be missing from a file" {
@@ -47,6 +47,7 @@ test "a hole's name in another case, in any row, is refused with the first place
   wrong = one_of(edit rng, [unicode.upper(right), unicode.lower(right)])
   row.hole = wrong
 
+  files = ["rocks.csv", "grades.csv", "recovery.csv"]
   var texts = List<Text>(), places = Map<Text, Text>()
   for at, export in exports {
     (text, lines) = export.write(edit rng)

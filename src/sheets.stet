@@ -7,7 +7,7 @@ import ./tables { Interval, Table }
 import ./units { Grade, Length, meters }
 
 // A file's table for each hole. A file with no hole column has one hole, whose name is empty.
-pub type Sheet<T> { by_hole: Map<Text, HoleRows<T>> }
+pub type Sheet<T> { file_name: Text, by_hole: Map<Text, HoleRows<T>> }
 
 data HoleRows<T> { first_line: Size, table: Table<T> }
 
@@ -15,10 +15,12 @@ data Row<T> { line: Size, interval: Interval<T> }
 
 const max_recovery_percent = 110
 
-pub fn read_rocks(text: Str) -> Sheet<Text> { read_sheet(text, "rock", (cell, _) => Text(cell)) }
+pub fn read_rocks(file_name: Str, text: Str) -> Sheet<Text> {
+  read_sheet(file_name, text, "rock", (cell, _) => Text(cell))
+}
 
-pub fn read_grades(text: Str) -> Sheet<Grade> {
-  read_sheet(text, "cu", (cell, _) => read_grade(cell))
+pub fn read_grades(file_name: Str, text: Str) -> Sheet<Grade> {
+  read_sheet(file_name, text, "cu", (cell, _) => read_grade(cell))
 }
 
 // Core that's below the laboratory's detection limit, as in <0.01, was assayed, and counts at 0%.
@@ -31,8 +33,13 @@ fn read_grade(cell: Str) -> Grade {
   units.parse_percent(cell) else fail misfit("cu", cell, "blank, or {units.percent_format}")
 }
 
-pub fn read_recovery(text: Str) -> Sheet<Length> {
-  read_sheet(text, "recovered", (cell, span) => core_of(read_meters("recovered", cell), span))
+pub fn read_recovery(file_name: Str, text: Str) -> Sheet<Length> {
+  read_sheet(
+    file_name,
+    text,
+    "recovered",
+    (cell, span) => core_of(read_meters("recovered", cell), span),
+  )
 }
 
 // A run often picks up a stub that the one before left behind. That's not credited to either.
@@ -63,7 +70,10 @@ pub fn Sheet.hole_names<T>(self) -> List<Text> {
   @by_hole.keys()
 }
 
-pub fn Sheet.first_line<T>(self, hole: Str) -> Size? { @by_hole.get(hole)?.first_line }
+// Says where the file first names the hole, as in "rocks.csv, line 2", or none if it never does.
+pub fn Sheet.place_of<T>(self, hole: Str) -> Text? {
+  "{@file_name}, line {(try @by_hole.get(hole)).first_line}"
+}
 
 pub fn Sheet.table_for<T: Copy>(self, hole: Str) -> Table<T> {
   @by_hole.get(hole)?.table else Table.new<T>()
@@ -71,6 +81,7 @@ pub fn Sheet.table_for<T: Copy>(self, hole: Str) -> Table<T> {
 
 // `read_value` is given each cell of `column` that isn't blank, and its row's span.
 fn read_sheet<T: Owned + Copy>(
+  file_name: Str,
   text: Str,
   column: Str,
   read_value: fn(Str, Span) -> T fails Problem,
@@ -91,7 +102,7 @@ fn read_sheet<T: Owned + Copy>(
     by_hole[hole] = HoleRows { first_line: hole_rows[0].line, table: table_of(hole_rows) }
   }
 
-  Sheet { by_hole }
+  Sheet { file_name, by_hole }
 }
 
 fn table_of<T: Owned + Copy>(rows: [Row<T>]) -> Table<T> {

@@ -1,7 +1,7 @@
 // Whole tables are read here, so these test csv_rows.stet and quotes.stet too.
 import random
 import ./exports { Cells, exports_of, random_holes }
-import ./fixtures { holes_from }
+import ./fixtures { grades_from, holes_from, recovery_from, rocks_from }
 import ./model { decimal, one_of, plain_number }
 import ./units { Depth }
 
@@ -9,9 +9,9 @@ import ./units { Depth }
 fn table_problem(column: Str, text: Str) -> Text {
   {
     match column {
-      "rock" => _ = read_rocks(text)
-      "cu" => _ = read_grades(text)
-      else => _ = read_recovery(text)
+      "rock" => _ = rocks_from(text)
+      "cu" => _ = grades_from(text)
+      else => _ = recovery_from(text)
     }
   } catch problem {
     return problem.message
@@ -36,20 +36,20 @@ test "three tables with different intervals make one hole" {
 test "a spreadsheet's export is read, in any order and with other columns" {
   separator = each(",", ";", "\t")
   text = "\u{feff}Sample, Cu ,TO,From\r\nb, 0.5 ,4,2\r\n,,,\r\na,1,2,0\r\n".replace(",", separator)
-  intervals = read_grades(text).table_for("").intervals
+  intervals = grades_from(text).table_for("").intervals
   expect intervals.map(interval => (interval.span.top, interval.value))
     == [(0, 10_000), (200, 5000)]
 }
 
 test "other columns may share a name" {
   others = each("method,au,method", "Co,note,CO")
-  expect rows_of(read_grades("from,to,cu,{others}\n0,2,1.5,1,2,3"), "") == [(0, 200, 15_000)]
+  expect rows_of(grades_from("from,to,cu,{others}\n0,2,1.5,1,2,3"), "") == [(0, 200, 15_000)]
 }
 
 test "other columns may be full of another separator" {
   text =
     "from\tto\trock\tcolor, texture, grain, veins, notes\n0\t2\tSkarn\tred, hard, fine, few, wet"
-  expect rows_of(read_rocks(text), "") == [(0, 200, "Skarn")]
+  expect rows_of(rocks_from(text), "") == [(0, 200, "Skarn")]
 }
 
 test "a column that's read can't be there twice" {
@@ -65,9 +65,9 @@ test "the hole column can't be there twice, under any of its headings" {
 }
 
 test "a blank is not a zero" {
-  expect read_grades("from,to,cu\n0,1,\n1,2,0").table_for("").intervals.map(row => row.value)
+  expect grades_from("from,to,cu\n0,1,\n1,2,0").table_for("").intervals.map(row => row.value)
     == [none, 0]
-  expect read_recovery("from,to,recovered\n0,1, ").table_for("").intervals[0].value is none
+  expect recovery_from("from,to,recovered\n0,1, ").table_for("").intervals[0].value is none
 }
 
 test "a detection limit has to be a grade above 0" {
@@ -152,7 +152,7 @@ test "a file with the wrong header, or none, is refused" {
 }
 
 test "a run can't give more than 110% of its length" {
-  expect read_recovery("from,to,recovered\n0,3,2.7\n3,6,3.31") fails Problem {
+  expect recovery_from("from,to,recovered\n0,3,2.7\n3,6,3.31") fails Problem {
     message: "line 3: 3.31 m was recovered from a run of only 3.00 m, which is over 110%",
   }
 }
@@ -168,7 +168,7 @@ test "tables are read back exactly, however they were written" (seed: u32) {
   for _ in 0..4 {
     holes = random_holes(edit rng, 60 + rng.below(300))
     texts = exports_of(edit rng, holes).map(export => export.write(edit rng).0)
-    (rocks, grades, runs) = (read_rocks(texts[0]), read_grades(texts[1]), read_recovery(texts[2]))
+    (rocks, grades, runs) = (rocks_from(texts[0]), grades_from(texts[1]), recovery_from(texts[2]))
     expect holes_from(texts[0], texts[1], texts[2]).size == holes.size
     for hole in holes {
       expect rows_of(rocks, hole.name) == hole.tables.rocks
@@ -277,7 +277,7 @@ test "a table with typing errors is read as it now stands, or refused with its l
     text = "from,to,recovered\n{body}"
     match plain_reading(body) {
       :rows(rows) => {
-        expect rows_of(read_recovery(text), "")
+        expect rows_of(recovery_from(text), "")
             .map(row => (Int(row.0), Int(row.1), row.2.map(core => Int(core))))
           == rows
         accepted += 1
