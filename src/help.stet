@@ -31,6 +31,7 @@ const marks = [
 // Returns false once the user has closed it.
 pub fn show() -> Bool {
   var is_open = true
+  ui.label("")  // The bottom line is kept, so that what's behind the dialog doesn't move.
   ui.dialog("help", "Keys and marks (Esc closes)", width: :fixed(78), () => {
     show_entries(keys)
     ui.separator()

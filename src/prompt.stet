@@ -59,17 +59,23 @@ fn Prompt.show_hint(self, app: App) {
   })
 }
 
-// Returns the file's name at Enter. With nothing typed, that's the one that was offered.
-pub fn ask_for_name(edit typed: Text, offered: Str) -> Text? {
-  var name: Text? = none
+// `offered` is the name that Enter takes if nothing is typed.
+pub type NamePrompt { offered: Text, typed: Text = "" }
+
+pub type NameAnswer = still_open | canceled | named(Text)
+
+pub fn NamePrompt.new(offered: Str) -> NamePrompt { NamePrompt { offered } }
+
+pub fn NamePrompt.show(edit self) -> NameAnswer {
+  var answer: NameAnswer = :still_open
   ui.row(gap: 1, () => {
     ui.label("Save the list as", style: Style { bold: true })
-    if ui.text_input("name", edit typed, placeholder: offered) {
-      name = Text(if typed.is_blank() { offered } else { typed.trim() })
+    if ui.text_input("name", edit @typed, placeholder: @offered) {
+      answer = :named(if @typed.is_blank() { @offered } else { @typed.trim() })
     }
 
     ui.label("Enter saves, Esc cancels", style: Style { dim: true })
   })
 
-  name
+  if ui.is_pressed(:escape) { :canceled } else { answer }
 }

@@ -6,11 +6,12 @@ import ./bags { BagLength }
 import ./fields { Field }
 import ./help
 import ./page { Page }
-import ./prompt { Prompt }
+import ./prompt { NamePrompt, Prompt }
 import ./saving { ListFile, Saver }
 import ./strips
 import ./summary
 import ./units { meters, percent }
+import ./warning
 
 const min_columns = 80
 const min_rows = 16
@@ -21,24 +22,13 @@ const other_rows = 4
 
 const key_hints = "↑↓ move  Tab A/B  +- zoom  n stretch  g l w criteria  [ ] hole  ? help  q quit"
 
-const unsaved_warning =
-  "There are unsaved picks. Press q again to quit, or any other key to go back."
+// Something that's open over the strips.
+type Layer = picks(Page) | field(Prompt) | file_name(NamePrompt) | help | warning
 
-const warning_style = Style { color: :red, bold: true }
-
-// What has the keys.
-type Mode = browsing | prompting(Prompt) | naming_file(Text) | reading_help
-
-// While the page of picks is open, it takes the place of the strips. A notice takes that of the key
-// hints, until the next key.
-pub type Screen {
-  app: App,
-  saver: Saver,
-  page: Page? = none,
-  mode: Mode = :browsing,
-  notice: Run? = none,
-  is_warning: Bool = false,  // whether the last key was a q that found unsaved picks
-}
+// `layers` says who has the keys. They're in the order that they were opened, and the last has the
+// keys and the bottom line until it closes. With none, the strips have them. A notice takes the
+// place of the key hints, until the next key.
+pub type Screen { app: App, saver: Saver, layers: List<Layer> = [], notice: Run? = none }
 
 // `loaded` is the file that the app's picks were loaded from.
 pub fn Screen.new(
@@ -54,54 +44,67 @@ pub fn Screen.new(
 // This runs again after every key.
 pub fn Screen.show(edit self) {
   ui.with_size((columns, rows) => {
-    if columns < min_columns or rows < min_rows {
-      if @is_warning { return ui.text(unsaved_warning, style: warning_style) }
-      return ui.text(
-        "The strip log needs {min_columns} columns and {min_rows} rows. Enlarge the terminal, or press q."
-      )
-    }
+    has_room = columns >= min_columns and rows >= min_rows
+    if has_room { @show_body(rows) }
 
-    @app.follow_cursor(rows - other_rows - summary.rows(@app))
-    if edit @page is some(open) { open.show(@app.composite, rows - 1) } else { show_strips(@app) }
-    if @is_warning { return ui.label(unsaved_warning, style: warning_style) }
-    match edit @mode {
-      :browsing => @browse()
-      :prompting(open) => if not open.show(edit @app) { @mode = :browsing }
-      :naming_file(typed) => {
-        if prompt.ask_for_name(edit typed, @saver.last_name) is some(name) {
-          @mode = :browsing
-          @save_as(name)
-        }
-
-        if ui.is_pressed(:escape) { @mode = :browsing }
-      }
-      :reading_help => {
-        ui.label("")
-        if not help.show() { @mode = :browsing }
-      }
-    }
+    // Without room, the other layers wait as they are, but the user can still quit.
+    if has_room or @layers.last() is some(:warning) { @run_top_layer() } else { ask_for_room() }
   })
 
-  if @is_warning {
-    @answer_warning()
-  } else if ui.is_pressed(:char('q')) {
-    if @saver.is_up_to_date(@app.composite) { ui.quit() } else { @is_warning = true }
+  if ui.is_pressed(:char('q')) { @quit_or_warn() }
+}
+
+fn ask_for_room() {
+  ui.text(
+    "The strip log needs {min_columns} columns and {min_rows} rows. Enlarge the terminal, or press q."
+  )
+}
+
+// Draws all but the bottom line. While the page of picks is open, it takes the place of the strips.
+fn Screen.show_body(edit self, rows: Size) {
+  @app.follow_cursor(rows - other_rows - summary.rows(@app))
+  if edit @layers.first() is some(:picks(open)) {
+    open.show(@app.composite, rows - 1)
+  } else {
+    show_strips(@app)
   }
 }
 
-fn Screen.answer_warning(edit self) {
-  ui.intercept_keys(event => {
-    match event {
-      :key(:char('c'), :ctrl) => return false  // The event loop quits.
-      :key(:char('q'), :plain) => ui.quit()
-      else => @is_warning = false
+// Gives the keys and the bottom line to the last layer, or else to the strips.
+fn Screen.run_top_layer(edit self) {
+  edit top = @layers.last() else return @browse_strips()
+  match edit top {
+    :picks(open) => {
+      if not open.handle_keys(edit @app) { @close() }
+      @browse(page.key_hints)
     }
-
-    true
-  })
+    :field(open) => if not open.show(edit @app) { @close() }
+    :file_name(open) => match open.show() {
+      :still_open => {}
+      :canceled => @close()
+      :named(name) => {
+        @close()
+        @save_as(name)
+      }
+    }
+    :help => if not help.show() { @close() }
+    :warning => if not warning.show() { @close() }
+  }
 }
 
-fn Screen.browse(edit self) {
+fn Screen.close(edit self) { _ = @layers.pop() }
+
+fn Screen.browse_strips(edit self) {
+  @browse(key_hints)
+  handle_keys(edit @app)
+  if ui.is_pressed(:char('v')) { @layers.push(:picks(Page.new(@app.composite))) }
+  for field in Field.all {
+    if ui.is_pressed(:char(field.key)) { @layers.push(:field(Prompt.new(field, @app))) }
+  }
+}
+
+// The bottom line and the keys that the strips and the page have in common.
+fn Screen.browse(edit self, hints: Str) {
   if @notice is some(notice) {
     ui.label(notice.text, style: notice.style)
     ui.intercept_keys(_ => {
@@ -109,21 +112,15 @@ fn Screen.browse(edit self) {
       false
     })
   } else {
-    ui.label(if @page is none { key_hints } else { page.key_hints }, style: Style { dim: true })
+    ui.label(hints, style: Style { dim: true })
   }
 
-  if ui.is_pressed(:char('s')) { @mode = :naming_file("") }
-  if ui.is_pressed(:char('?')) { @mode = :reading_help }
-  if edit @page is some(open) {
-    if not open.handle_keys(edit @app) { @page = none }
-    return
-  }
+  if ui.is_pressed(:char('s')) { @layers.push(:file_name(NamePrompt.new(@saver.last_name))) }
+  if ui.is_pressed(:char('?')) { @layers.push(:help) }
+}
 
-  handle_keys(edit @app)
-  if ui.is_pressed(:char('v')) { @page = Page.new(@app.composite) }
-  for field in Field.all {
-    if ui.is_pressed(:char(field.key)) { @mode = :prompting(Prompt.new(field, @app)) }
-  }
+fn Screen.quit_or_warn(edit self) {
+  if @saver.is_up_to_date(@app.composite) { ui.quit() } else { @layers.push(:warning) }
 }
 
 fn Screen.save_as(edit self, name: Str) {
