@@ -3,7 +3,7 @@ import ./blends { Blend }
 import ./centimeters { Kind, copper_of, length_of }
 import ./holes { Hole, RockLength }
 import ./picks { Pick, Picks }
-import ./units { KgPerMeter, Kilograms, meters, percent }
+import ./units { KgPerMeter, Kilograms }
 
 // `blend` is that of all the picks. It's kept, so that drawing the screen needn't visit them.
 pub type Composite {
@@ -96,10 +96,4 @@ pub fn Composite.rocks(self) -> List<RockLength> {
 
 pub fn Composite.mass_of(self, blend: Blend) -> Kilograms {
   units.mass_of(blend.sampled, @kg_per_m)
-}
-
-pub fn Composite.headline(self) -> Text {
-  count = @picks.list.size.with_noun("pick")
-  grade = if @blend.grade() is some(known) { "{percent(known)}% Cu" } else { "no grade" }
-  "Composite: {count}, {meters(@blend.sampled)} m sampled, {grade}, {@mass_of(@blend)} kg"
 }

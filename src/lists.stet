@@ -3,11 +3,12 @@ import csv
 import ./bags { BagLength }
 import ./composite { Composite }
 import ./csv_rows { Column, Header, depth_headings }
+import ./figures
 import ./holes { Hole }
 import ./picks { Pick, Picks }
 import ./problems { Problem }
 import ./quotes
-import ./units { meters, percent }
+import ./units { meters }
 
 // These are never read, since the figures come from today's tables.
 const figure_headings: [Str; 3] = ["sampled_m", "cu_pct", "kg"]
@@ -39,13 +40,8 @@ pub fn write(composite: Composite, bag_length: BagLength? = none) -> Text {
 
 fn write_row(edit writer: csv.Writer, composite: Composite, range: Pick) {
   holes = composite.holes.value
-  blend = composite.blend_of(range)
   if holes[0].has_name() { writer.write_cell(holes[range.hole].name) }
-  writer.write_cell(meters(range.span.top))
-  writer.write_cell(meters(range.span.bottom))
-  writer.write_cell(meters(blend.sampled))
-  writer.write_cell(blend.grade().map(grade => percent(grade)) else "")
-  writer.write_cell(composite.mass_of(blend).text())
+  for cell in figures.of_range(composite, range, no_grade: "") { writer.write_cell(cell) }
   writer.end_row()
 }
 
@@ -87,8 +83,8 @@ pub fn read(text: Str, holes: [Hole]) -> Picks {
 
 // A file with any other column may be a table or somebody's notes, which a save would destroy.
 fn read_header(text: Str) -> Header {
-  figures = figure_headings.map(name => Column { name, is_needed: false })
-  header = csv_rows.read_header(text, figures)
+  columns = figure_headings.map(name => Column { name, is_needed: false })
+  header = csv_rows.read_header(text, columns)
   var others = List<Text>()
   for at, heading in header.headings {
     name = heading.lower_ascii()

@@ -3,6 +3,7 @@ import ./exports { in_any_case }
 import ./fixtures { banded_hole, holes_named, rich_and_poor_holes, sample_holes }
 import ./model { Model, Picked, Tables, decimal, grade_text, mass_text, one_of }
 import ./spans { Span }
+import ./wording
 
 // Returns why the list is refused, or nothing if it's accepted.
 fn list_problem(text: Str, take holes: List<Hole> = sample_holes()) -> Text {
@@ -108,7 +109,7 @@ test "a list has the page's numbers, and a blank for no grade" {
 test "tables without a hole column give a list without one" {
   text = "from,to\n" + List.filled_by(200, at => "{2 * at},{2 * at + 1}").join("\n")
   loaded = Composite.new(Frozen.of(banded_hole()), units.half_hq_core, read(text, banded_hole()))
-  expect loaded.headline() == "Composite: 200 picks, 200.00 m sampled, 2.000% Cu, 840.0 kg"
+  expect wording.headline(loaded) == "Composite: 200 picks, 200.00 m sampled, 2.000% Cu, 840.0 kg"
   expect write(loaded).starts_with("from,to,sampled_m,cu_pct,kg\n0.00,1.00,1.00,2.000,4.2\n")
   expect read(write(loaded), banded_hole()) == loaded.picks.value
 }

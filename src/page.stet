@@ -3,7 +3,9 @@ import extra/term_ui as ui
 import extra/tui { Frame, Run, Style }
 import ./app { App }
 import ./composite { Composite }
-import ./units { meters, percent }
+import ./figures
+import ./units { meters }
+import ./wording
 
 pub const key_hints = "↑↓ choose or scroll  Enter show  x remove  s save  Esc close  ? help  q quit"
 
@@ -51,11 +53,9 @@ fn closing_lines(composite: Composite) -> List<Text> {
     return ["Nothing is picked. In the strips, c adds what's between the cursors."]
   }
 
-  rocks = composite.rocks()
-  unknown = composite.blend.length() - rocks.sum(entry => entry.length)
+  rocks = wording.with_unlogged_rock(composite.rocks(), composite.blend.length())
   var lines: List<Text> = ["", "Rock types, by drilled length"]
   for entry in rocks { lines += rock_lines(entry.rock, entry.length) }
-  if unknown > 0 { lines += rock_lines("rock not logged", unknown) }
   lines
 }
 
@@ -84,7 +84,7 @@ pub fn Page.show(edit self, composite: Composite, rows: Size) {
   }
 
   blend = composite.blend
-  ui.label(composite.headline(), style: Style { bold: true })
+  ui.label(wording.headline(composite), style: Style { bold: true })
   ui.label(
     "{meters(blend.lost)} m lost, {meters(blend.unassayed)} m not assayed, "
       + "{meters(blend.unlogged)} m unlogged"
@@ -95,7 +95,7 @@ pub fn Page.show(edit self, composite: Composite, rows: Size) {
 fn Page.draw(self, edit frame: Frame, composite: Composite) {
   hole_heading = if composite.holes.value[0].has_name() { "Hole" } else { "" }
   headings =
-    hole_heading.pad_end(@hole_width) + figures("From m", "To m", "Sampled m", "Cu %", "kg")
+    hole_heading.pad_end(@hole_width) + in_columns(["From m", "To m", "Sampled m", "Cu %", "kg"])
   frame.put(name_column, 0, headings, Style { underline: true })
 
   for at, line in @lines.value[@top..].first_items(@rows) {
@@ -105,7 +105,8 @@ fn Page.draw(self, edit frame: Frame, composite: Composite) {
     if is_chosen { frame.put(0, row, ">", style) }
     frame.put(name_column, row, line.text, style)
     if line.has_figures {
-      frame.put(name_column + @hole_width, row, figures_of(composite, line.pick), style)
+      cells = figures.of_range(composite, composite.picks.list[line.pick], wording.no_grade)
+      frame.put(name_column + @hole_width, row, in_columns(cells), style)
     }
   }
 
@@ -113,22 +114,7 @@ fn Page.draw(self, edit frame: Frame, composite: Composite) {
   if @top + @rows < @lines.value.size { frame.put(1, @rows, "↓", Style { dim: true }) }
 }
 
-fn figures_of(composite: Composite, at: Size) -> Text {
-  pick = composite.picks.list[at]
-  blend = composite.blend_of(pick)
-  grade = if blend.grade() is some(known) { percent(known) } else { Text("no grade") }
-  figures(
-    meters(pick.span.top),
-    meters(pick.span.bottom),
-    meters(blend.sampled),
-    grade,
-    composite.mass_of(blend).text(),
-  )
-}
-
-fn figures(from: Str, to: Str, sampled: Str, grade: Str, mass: Str) -> Text {
-  [from, to, sampled, grade, mass].map(cell => cell.pad_start(10)).join("")
-}
+fn in_columns(cells: [Text]) -> Text { cells.map(cell => cell.pad_start(10)).join("") }
 
 // Returns false once the user has closed it.
 pub fn Page.handle_keys(edit self, edit app: App) -> Bool {

@@ -3,7 +3,8 @@ import extra/term_ui as ui
 import extra/tui { Run, Style }
 import ./app { App }
 import ./spans { Span }
-import ./units { meters, percent }
+import ./units { meters }
+import ./wording
 
 pub fn rows(app: App) -> Size {
   if app.composite.is_empty() { 4 } else { 5 }
@@ -12,7 +13,6 @@ pub fn rows(app: App) -> Size {
 pub fn show(app: App) {
   span = app.cursors.span()
   blend = app.hole().blend(span)
-  grade = if blend.grade() is some(known) { "{percent(known)}% Cu" } else { "no grade" }
 
   ui.separator()
   ui.styled_text(
@@ -21,7 +21,7 @@ pub fn show(app: App) {
       Run { text: " to " },
       Run { text: "B {meters(app.cursors.b)}", style: Style { reverse: app.cursors.active is :b } },
       Run { text: "  {meters(span.length())} m blends to " },
-      Run { text: grade, style: Style { bold: true } },
+      Run { text: wording.grade_of(blend), style: Style { bold: true } },
       Run { text: stretch_note(app), style: Style { color: :yellow } },
     ],
     wraps: false,
@@ -34,7 +34,7 @@ pub fn show(app: App) {
   ]))
   ui.label(rock_list(app, span))
   if not app.composite.is_empty() {
-    ui.label(app.composite.headline(), style: Style { color: :cyan })
+    ui.label(wording.headline(app.composite), style: Style { color: :cyan })
   }
 }
 
@@ -44,9 +44,8 @@ fn stretch_note(app: App) -> Text {
 }
 
 fn rock_list(app: App, span: Span) -> Text {
-  rocks = app.hole().rocks_in(span)
-  unknown = span.length() - rocks.sum(entry => entry.length)
-  length_list(rocks.map(entry => (entry.rock[..], entry.length)) + [("rock not logged", unknown)])
+  rocks = wording.with_unlogged_rock(app.hole().rocks_in(span), span.length())
+  length_list(rocks.map(entry => (entry.rock[..], entry.length)))
 }
 
 // Leaves out the lengths that are zero.
