@@ -235,7 +235,7 @@ fn replaces_empty_list(length: Int) -> Bool {
   var saver = Saver.new(none)
   saver.remember(ListFile { name: "picks.csv", text: "from,to\n" }, composite)
   composite.add(Pick { hole: 0, span: Span.between(0, length) })
-  saver.save("picks.csv", composite) catch _ { return false }
+  _ = saver.save("picks.csv", composite) catch _ { return false }
   true
 }
 

@@ -15,34 +15,43 @@ const figure_headings: [Str; 3] = ["sampled_m", "cu_pct", "kg"]
 
 data Row { line: Size, range: Pick }
 
-// With a bag length, each bag has a row in place of its pick's. They touch, so they read back as
-// it. Names are written exactly, with no mark to protect them in a spreadsheet, so that they read
-// back.
-pub fn write(composite: Composite, bag_length: BagLength? = none) -> Text {
+// What a list holds. `bags` is none if its picks weren't cut into bags.
+pub data Counts { picks: Size, bags: Size? }
+
+// Returns the list's text and its counts. With a bag length, each bag has a row in place of its
+// pick's. A pick's bags touch, so they read back as that pick.
+pub fn write(composite: Composite, bag_length: BagLength?) -> (Text, Counts) {
+  whole = composite.picks.list
+  bagged = bag_length.map(limit => in_bags(whole, limit))
+  (write_rows(composite, bagged else whole), Counts { picks: whole.size, bags: bagged?.size })
+}
+
+fn in_bags(whole: [Pick], limit: BagLength) -> List<Pick> {
+  var bagged = List<Pick>()
+  for pick in whole {
+    for span in bags.cut(pick.span, limit) { bagged.push(Pick { ..pick, span }) }
+  }
+
+  bagged
+}
+
+fn write_rows(composite: Composite, ranges: [Pick]) -> Text {
   holes = composite.holes.value
+
+  // Names are written exactly, with no mark to protect them in a spreadsheet, so that they read
+  // back.
   var writer = csv.Writer.for_programs(',', line_ending: :lf)
   if holes[0].has_name() { writer.write_cell("hole") }
   for heading in depth_headings[..] + figure_headings { writer.write_cell(heading) }
   writer.end_row()
 
-  for pick in composite.picks.list {
-    if bag_length is some(limit) {
-      for span in bags.cut(pick.span, limit) {
-        write_row(edit writer, composite, Pick { ..pick, span })
-      }
-    } else {
-      write_row(edit writer, composite, pick)
-    }
+  for range in ranges {
+    if holes[0].has_name() { writer.write_cell(holes[range.hole].name) }
+    for cell in figures.of_range(composite, range, no_grade: "") { writer.write_cell(cell) }
+    writer.end_row()
   }
 
   writer.take_text()
-}
-
-fn write_row(edit writer: csv.Writer, composite: Composite, range: Pick) {
-  holes = composite.holes.value
-  if holes[0].has_name() { writer.write_cell(holes[range.hole].name) }
-  for cell in figures.of_range(composite, range, no_grade: "") { writer.write_cell(cell) }
-  writer.end_row()
 }
 
 pub fn read(text: Str, holes: [Hole]) -> Picks {

@@ -96,33 +96,34 @@ fn composite_of(take holes: List<Hole>, ranges: [(Int, Int, Int)]) -> Composite 
 }
 
 test "a list has the page's numbers, and a blank for no grade" {
-  expect write(composite_of(sample_holes(), [(1, 4000, 6400), (0, 2600, 4800), (0, 0, 1000)]))
-    == """
-      hole,from,to,sampled_m,cu_pct,kg
-      DH-01,0.00,10.00,0.00,,0.0
-      DH-01,26.00,48.00,19.67,1.228,82.6
-      DH-02,40.00,64.00,22.12,0.852,92.9
+  saved = composite_of(sample_holes(), [(1, 4000, 6400), (0, 2600, 4800), (0, 0, 1000)])
+  expect write(saved, none).0 == """
+    hole,from,to,sampled_m,cu_pct,kg
+    DH-01,0.00,10.00,0.00,,0.0
+    DH-01,26.00,48.00,19.67,1.228,82.6
+    DH-02,40.00,64.00,22.12,0.852,92.9
 
-      """
+    """
 }
 
 test "tables without a hole column give a list without one" {
   text = "from,to\n" + List.filled_by(200, at => "{2 * at},{2 * at + 1}").join("\n")
   loaded = Composite.new(Frozen.of(banded_hole()), units.half_hq_core, read(text, banded_hole()))
   expect wording.headline(loaded) == "Composite: 200 picks, 200.00 m sampled, 2.000% Cu, 840.0 kg"
-  expect write(loaded).starts_with("from,to,sampled_m,cu_pct,kg\n0.00,1.00,1.00,2.000,4.2\n")
-  expect read(write(loaded), banded_hole()) == loaded.picks.value
+  expect write(loaded, none).0
+    .starts_with("from,to,sampled_m,cu_pct,kg\n0.00,1.00,1.00,2.000,4.2\n")
+  expect read(write(loaded, none).0, banded_hole()) == loaded.picks.value
 }
 
 test "a name with a comma and quotes reads back" {
   saved = composite_of(rich_and_poor_holes(`"P, ""north"""`), [(0, 0, 1000), (1, 0, 1000)])
   expect saved.holes.value[0].name == `P, "north"` and saved.picks.list.size == 2
-  expect read(write(saved), saved.holes.value) == saved.picks.value
+  expect read(write(saved, none).0, saved.holes.value) == saved.picks.value
 }
 
 test "a name of two lines reads back" {
   saved = composite_of(holes_named(["DH-1\nwedge"]), [(0, 0, 100)])
-  expect read(write(saved), saved.holes.value) == saved.picks.value
+  expect read(write(saved, none).0, saved.holes.value) == saved.picks.value
 }
 
 test "any list reads back as the same picks, whatever the holes are called" (seed: u32) {
@@ -157,14 +158,14 @@ test "any list reads back as the same picks, whatever the holes are called" (see
   }
 
   saved = composite_of(holes, ranges)
-  expect read(write(saved), saved.holes.value) == saved.picks.value
+  expect read(write(saved, none).0, saved.holes.value) == saved.picks.value
 
   bag_length = units.Meters.units(10 + rng.below(20))
-  expect read(write(saved, bag_length), saved.holes.value) == saved.picks.value
+  expect read(write(saved, bag_length).0, saved.holes.value) == saved.picks.value
 }
 
 test "a bag with no sample is listed, with a blank grade" {
-  expect write(composite_of(sample_holes(), [(0, 0, 2000)]), bag_length: 10) == """
+  expect write(composite_of(sample_holes(), [(0, 0, 2000)]), bag_length: 10).0 == """
     hole,from,to,sampled_m,cu_pct,kg
     DH-01,0.00,10.00,0.00,,0.0
     DH-01,10.00,20.00,6.90,0.034,28.9
@@ -192,5 +193,5 @@ test "each bag's row has what the tables say of its centimeters" (seed: u32) {
   }
 
   saved = composite_of([tables.hole()], picked.ranges())
-  expect write(saved, units.Meters.units(limit)) == rows.join("\n") + "\n"
+  expect write(saved, units.Meters.units(limit)).0 == rows.join("\n") + "\n"
 }

@@ -3,12 +3,14 @@ import io
 import system
 import ./bags { BagLength }
 import ./composite { Composite }
-import ./lists
+import ./lists { Counts }
 import ./picks { Picks }
-import ./problems { Problem }
 
 // A list as it was loaded or saved. `text` is the whole file, byte for byte.
 pub data ListFile { name: Text, text: Text }
+
+// Why a list wasn't saved.
+pub type SaveError = has_changed | disk(io.Error)
 
 // `seen` has the text that this run last loaded or saved under each name. `last_picks` are those in
 // the most recent of them.
@@ -30,7 +32,7 @@ pub fn Saver.remember(edit self, take file: ListFile, composite: Composite) {
 
 pub fn Saver.is_up_to_date(self, composite: Composite) -> Bool { @last_picks == composite.picks }
 
-pub fn Saver.save(edit self, name: Str, composite: Composite) {
+pub fn Saver.save(edit self, name: Str, composite: Composite) -> Counts {
   // Only `replace_list` can write over a file.
   claim never uses files except [io.save_new, replace_list]
   claim if not (old @seen).has(name) { replace_list never called }
@@ -49,7 +51,7 @@ pub fn Saver.save(edit self, name: Str, composite: Composite) {
 
   // The user types the name, and may save wherever they could from their shell.
   path = system.any_path(name)
-  text = lists.write(composite, @bag_length)
+  (text, counts) = lists.write(composite, @bag_length)
   {
     if @seen.get(name) is some(seen) {
       replace_list(path, seen.value, text)
@@ -57,18 +59,11 @@ pub fn Saver.save(edit self, name: Str, composite: Composite) {
       io.save_new(path, text)
     }
   } catch io.Error(e) {
-    fail Problem { message: why_not(e) }
+    fail SaveError.disk(e)
   }
 
   @remember(ListFile { name, text }, composite)
-}
-
-// Says what a saved list of the composite holds, as in "2 picks in 4 bags".
-pub fn Saver.describe(self, composite: Composite) -> Text {
-  pick_count = composite.picks.list.size.with_noun("pick")
-  limit = @bag_length else return pick_count
-  bag_count = composite.picks.list.sum(pick => bags.count(pick.span, limit)).with_noun("bag")
-  "{pick_count} in {bag_count}"
+  counts
 }
 
 // There's no telling which changes matter to whoever made them, so any at all stops the save. Saves
@@ -81,18 +76,7 @@ fn replace_list(path: Path, seen: Str, text: Str) {
     claim succeeds == (contents is none or contents == seen.bytes)
     claim if succeeds { result == text.bytes }
 
-    if contents is some(current) and current != seen.bytes {
-      fail Problem { message: "the file has changed, so save under another name" }
-    }
-
+    if contents is some(current) and current != seen.bytes { fail SaveError.has_changed }
     copy text.bytes
   })
-}
-
-fn why_not(error: io.Error) -> Text {
-  match error.reason {
-    :exists => "that file exists, and this run didn't load or save it"
-    :missing => "there's no such folder"
-    else => "{error.reason}"
-  }
 }

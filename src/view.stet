@@ -12,6 +12,7 @@ import ./strips
 import ./summary
 import ./units { meters, percent }
 import ./warning
+import ./wording
 
 const min_columns = 80
 const min_rows = 16
@@ -124,14 +125,12 @@ fn Screen.quit_or_warn(edit self) {
 }
 
 fn Screen.save_as(edit self, name: Str) {
-  @saver.save(name, @app.composite) catch problem {
-    // The reason comes first, since a long name is cut off.
-    @notice = Run { text: "Not saved: {problem.message} ({name})", style: Style { color: :red } }
+  counts = @saver.save(name, @app.composite) catch error {
+    @notice = Run { text: wording.not_saved(error, name), style: Style { color: :red } }
     return
   }
 
-  counts = @saver.describe(@app.composite)
-  @notice = Run { text: "Saved {counts} to {name}", style: Style { color: :green } }
+  @notice = Run { text: wording.saved(counts, name), style: Style { color: :green } }
 }
 
 fn show_strips(app: App) {
