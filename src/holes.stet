@@ -51,6 +51,10 @@ pub fn Hole.new(
 // Tables with no hole column make one hole, which has no name.
 pub fn Hole.has_name(self) -> Bool { not @name.is_empty() }
 
+// Whether the tables that these holes came from have a hole column. The first hole can answer for
+// all, since `matching.holes_of` refuses tables that mix named holes with one that has no name.
+pub fn have_hole_column(holes: [Hole]) -> Bool { holes[0].has_name() }
+
 // No two of the holes have the same name, or names that differ only in letter case.
 pub spec fn have_distinct_names(holes: [Hole]) -> Bool {
   every i in 0..holes.size {

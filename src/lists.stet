@@ -4,7 +4,7 @@ import ./bags { BagLength }
 import ./composite { Composite }
 import ./csv_rows { Column, Header, depth_headings }
 import ./figures
-import ./holes { Hole }
+import ./holes { Hole, have_hole_column }
 import ./picks { Pick, Picks }
 import ./problems { Problem }
 import ./quotes
@@ -37,16 +37,17 @@ fn in_bags(whole: [Pick], limit: BagLength) -> List<Pick> {
 
 fn write_rows(composite: Composite, ranges: [Pick]) -> Text {
   holes = composite.holes.value
+  has_hole_column = have_hole_column(holes)
 
   // Names are written exactly, with no mark to protect them in a spreadsheet, so that they read
   // back.
   var writer = csv.Writer.for_programs(',', line_ending: :lf)
-  if holes[0].has_name() { writer.write_cell("hole") }
+  if has_hole_column { writer.write_cell("hole") }
   for heading in depth_headings[..] + figure_headings { writer.write_cell(heading) }
   writer.end_row()
 
   for range in ranges {
-    if holes[0].has_name() { writer.write_cell(holes[range.hole].name) }
+    if has_hole_column { writer.write_cell(holes[range.hole].name) }
     for cell in figures.of_range(composite, range, no_grade: "") { writer.write_cell(cell) }
     writer.end_row()
   }
@@ -56,15 +57,7 @@ fn write_rows(composite: Composite, ranges: [Pick]) -> Text {
 
 pub fn read(text: Str, holes: [Hole]) -> Picks {
   header = read_header(text)
-  if (header.hole is not none) != holes[0].has_name() {
-    fail Problem {
-      message: if holes[0].has_name() {
-        "the header has no hole column, but the tables have one"
-      } else {
-        "the header has a hole column, but the tables have none"
-      },
-    }
-  }
+  check_hole_column(header, holes)
 
   var positions = Map<Text, Size>()
   for at, hole in holes { positions[hole.name] = at }
@@ -107,6 +100,16 @@ fn read_header(text: Str) -> Header {
   }
 
   header
+}
+
+fn check_hole_column(header: Header, holes: [Hole]) {
+  message = match (header.hole is not none, have_hole_column(holes)) {
+    (false, true) => "the header has no hole column, but the tables have one"
+    (true, false) => "the header has a hole column, but the tables have none"
+    else => return
+  }
+
+  fail Problem { message }
 }
 
 fn picks_of(rows: [Row]) -> Picks {

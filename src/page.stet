@@ -4,6 +4,7 @@ import extra/tui { Frame, Run, Style }
 import ./app { App }
 import ./composite { Composite }
 import ./figures
+import ./holes { have_hole_column }
 import ./units { meters }
 import ./wording
 
@@ -93,7 +94,7 @@ pub fn Page.show(edit self, composite: Composite, rows: Size) {
 }
 
 fn Page.draw(self, edit frame: Frame, composite: Composite) {
-  hole_heading = if composite.holes.value[0].has_name() { "Hole" } else { "" }
+  hole_heading = if have_hole_column(composite.holes.value) { "Hole" } else { "" }
   headings =
     hole_heading.pad_end(@hole_width) + in_columns(["From m", "To m", "Sampled m", "Cu %", "kg"])
   frame.put(name_column, 0, headings, Style { underline: true })
