@@ -40,8 +40,8 @@ pub type App {
 pub fn App.new(
   take holes: List<Hole>,
   criteria: Criteria,
-  kg_per_m: KgPerMeter = units.half_hq_core,
-  take picks: Picks = Picks.new(),
+  kg_per_m: KgPerMeter,
+  take picks: Picks,
 ) -> App {
   require holes.size > 0
   proved require have_distinct_names(holes)

@@ -32,11 +32,7 @@ type Layer = picks(Page) | field(Prompt) | file_name(NamePrompt) | help | warnin
 pub type Screen { app: App, saver: Saver, layers: List<Layer> = [], notice: Run? = none }
 
 // `loaded` is the file that the app's picks were loaded from.
-pub fn Screen.new(
-  take app: App,
-  take loaded: ListFile? = none,
-  bag_length: BagLength? = none,
-) -> Screen {
+pub fn Screen.new(take app: App, take loaded: ListFile?, bag_length: BagLength?) -> Screen {
   var saver = Saver.new(bag_length)
   if take loaded is some(file) { saver.remember(file, app.composite) }
   Screen { app, saver }
