@@ -12,8 +12,7 @@ import ./viewport { Viewport }
 
 // The state is copied at every key, so whatever grows with the data is frozen.
 pub type App {
-  holes: Frozen<List<Hole>>,
-  pub readonly hole_index: Size = 0,
+  pub readonly hole_index: Size = 0,  // a position among the composite's holes
   rock_numbers: Frozen<Map<Text, Size>>,
   pub readonly criteria: Criteria,
   found: Frozen<List<Stretch>>,
@@ -22,20 +21,17 @@ pub type App {
   pub readonly full_bar: Grade,  // the grade that fills the copper strip
   pub readonly composite: Composite,
 }
-  claim @hole_index < @holes.value.size
+  claim @hole_index < @composite.holes.value.size
 
   // The outlines are all that a fresh search would find, and never left over from another hole or
   // from earlier criteria.
-  claim @found.value == find_stretches(@holes.value[@hole_index], @criteria)
-  claim every stretch in @found.value { stretch.meets(@holes.value[@hole_index], @criteria) }
+  claim @found.value == find_stretches(@hole(), @criteria)
+  claim every stretch in @found.value { stretch.meets(@hole(), @criteria) }
   claim are_apart(@found.value)
 
   // The strips and the cursors are those of the hole that's open.
-  claim @viewport.hole == @holes.value[@hole_index].span
-  claim @holes.value[@hole_index].span.contains(@cursors.span())
-
-  // The composite is of these holes.
-  claim @composite.holes == @holes
+  claim @viewport.hole == @hole().span
+  claim @hole().span.contains(@cursors.span())
 
 pub fn App.new(
   take holes: List<Hole>,
@@ -45,7 +41,9 @@ pub fn App.new(
 ) -> App {
   require holes.size > 0
   proved require have_distinct_names(holes)
-  claim result.holes.value == holes and result.hole_index == 0 and result.criteria == criteria
+  claim result.composite.holes.value == holes
+    and result.hole_index == 0
+    and result.criteria == criteria
 
   rock_numbers = Frozen.of(number_rocks(holes))
   App.open(Composite.new(Frozen.of(holes), kg_per_m, picks), 0, rock_numbers, criteria)
@@ -57,10 +55,8 @@ fn App.open(
   rock_numbers: Frozen<Map<Text, Size>>,
   criteria: Criteria,
 ) -> App {
-  holes = composite.holes
-  hole = holes.value[hole_index]
+  hole = composite.holes.value[hole_index]
   App {
-    holes,
     hole_index,
     rock_numbers,
     criteria,
@@ -91,15 +87,15 @@ fn full_bar_for(hole: Hole) -> Grade {
   round_grades.first_where(grade => grade >= 3 * mean) else units.max_grade
 }
 
-pub fn App.hole(self) -> read Hole { @holes.value[@hole_index] }
+pub fn App.hole(self) -> read Hole { @composite.holes.value[@hole_index] }
 
-pub fn App.hole_count(self) -> Size { @holes.value.size }
+pub fn App.hole_count(self) -> Size { @composite.holes.value.size }
 
 // Opens the hole that's this many places on, with the same criteria. After the last comes the
 // first.
 pub fn App.change_hole(edit self, places: Int) {
-  claim @hole_index == (old @hole_index + places).floor_mod(@holes.value.size)
-  claim @holes == old @holes and @criteria == old @criteria and @composite == old @composite
+  claim @hole_index == (old @hole_index + places).floor_mod(@composite.holes.value.size)
+  claim @criteria == old @criteria and @composite == old @composite
 
   index = (@hole_index + places).floor_mod(@hole_count())
   if index == @hole_index { return }
@@ -121,8 +117,7 @@ pub fn App.rock_number(self, rock: Str) -> Size {
 // The hole, the criteria, the stretches, the picks and the cursors are the same, and so is their
 // blend.
 spec fn App.differs_only_in_view(self, other: App) -> Bool {
-  @holes == other.holes
-    and @hole_index == other.hole_index
+  @hole_index == other.hole_index
     and @criteria == other.criteria
     and @found == other.found
     and @cursors == other.cursors
