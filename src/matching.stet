@@ -32,6 +32,10 @@ pub fn holes_of(rocks: Sheet<Text>, grades: Sheet<Grade>, recovery: Sheet<Length
   claim if succeeds { have_distinct_names(result) }
 
   names = Set.of(rocks.hole_names() + grades.hole_names() + recovery.hole_names()).keys()
+  prove every name: Text {
+    names.has(name) == (rocks.has_hole(name) or grades.has_hole(name) or recovery.has_hole(name))
+  }
+
   if names.is_empty() {
     fail Problem { message: "none of the three files has any rows" }
   }
