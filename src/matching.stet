@@ -23,12 +23,6 @@ pub fn holes_of(rocks: Sheet<Text>, grades: Sheet<Grade>, recovery: Sheet<Length
     }
   }
 
-  claim if succeeds {
-    every i in 0..result.size {
-      every j in 0..i { result[i].name != result[j].name }
-    }
-  }
-
   claim if succeeds { have_distinct_names(result) }
 
   names = Set.of(rocks.hole_names() + grades.hole_names() + recovery.hole_names()).keys()

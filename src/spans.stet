@@ -40,7 +40,9 @@ pub fn Span.core_in(self, core: Length, part: Span) -> Length {
   @core_above(core, part.bottom) - @core_above(core, part.top)
 }
 
-// Splitting a part in two, anywhere, keeps both its length and its core.
+// Splitting a part in two, anywhere, keeps both its length and its core. `blends.blends_add_up`
+// covers only what's in a blend. This also covers `overlap`, which measures the rock types, and a
+// part that reaches outside the whole.
 pub proof fn splitting_keeps_totals(whole: Span, core: Length, upper: Span, lower: Span) {
   require core <= whole.length() and upper.bottom == lower.top
   claim whole.overlap(upper) + whole.overlap(lower)

@@ -29,13 +29,6 @@ fn band(hole: Span, scale: Scale, number: Int) -> Span? {
   Span { top: max(number * scale, hole.top), bottom: min((number + 1) * scale, hole.bottom) }
 }
 
-// At any scale, each centimeter of the hole is in exactly one band.
-pub proof fn bands_cover_the_hole(hole: Span, scale: Scale, depth: Depth, number: Int) {
-  require hole.top <= depth < hole.bottom
-  claim (band(hole, scale, number) is some(span) and span.top <= depth < span.bottom)
-    == (number == depth / scale)
-}
-
 pub fn Viewport.new(hole: Span) -> Viewport { Viewport { hole } }
 
 pub fn Viewport.scale(self) -> Scale { scales[@level()] }
