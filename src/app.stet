@@ -25,13 +25,15 @@ pub type App {
 
   // The outlines are all that a fresh search would find, and never left over from another hole or
   // from earlier criteria.
-  claim @found.value == find_stretches(@hole(), @criteria)
-  claim every stretch in @found.value { stretch.meets(@hole(), @criteria) }
+  claim @found.value == find_stretches(@composite.holes.value[@hole_index], @criteria)
+  claim every stretch in @found.value {
+    stretch.meets(@composite.holes.value[@hole_index], @criteria)
+  }
   claim are_apart(@found.value)
 
   // The strips and the cursors are those of the hole that's open.
-  claim @viewport.hole == @hole().span
-  claim @hole().span.contains(@cursors.span())
+  claim @viewport.hole == @composite.holes.value[@hole_index].span
+  claim @composite.holes.value[@hole_index].span.contains(@cursors.span())
 
 pub fn App.new(
   take holes: List<Hole>,
