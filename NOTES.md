@@ -31,61 +31,64 @@ None.
     limit. Only runs on one machine take turns to save, so another program's write in the instant
     between the comparison and the replacement can be lost. A save writes the whole file or changes
     nothing, and the picks stay either way.
-13. `q` never quits without a warning while the composite differs from the one last loaded or saved.
+13. `q` warns just when the picks differ from those last loaded or saved. It goes by the picks alone,
+    even if `--bag-length` would cut them another way, or the file has since changed or gone.
 
 ## Other rules
-- Grades are shown to 3 decimals, rounded down. The chosen grade has at most 3.
-- At the finest scales, single centimeters show as lost. Their places come from spreading a run's
-  loss evenly, and weren't measured.
-- Any loss in a row shows as at least a sliver, however coarse the scale.
-- A stretch's outline covers each row that it touches, so a coarse row's grade can include rock
-  outside it.
-- An assay has no weight where the recovery table says nothing. Those depths are shown as unlogged,
-  and not as lost.
-- Poor rock at its ends never brings a stretch up to the minimum length.
-- A stretch ends where an assay or a drill run does. Rock types have no effect on stretches.
-- Spreading a loss can leave a very short assay with no core. It then has no weight, and a stretch
-  can't begin or end in it.
-- A bar is yellow at or above the chosen grade, and blue below it. The strip's full width is a
-  round grade of at least three times the hole's mean, up to 100%.
-- Column names may be in any case. Rock types, and the holes' names in a list, have to match exactly.
+### Reading files
+- Headings may be in any case. Rock types, and the holes' names in a list, have to match exactly.
 - Letter case in a hole's name is Unicode's, so `PEÑA` clashes with `Peña`, and `GROSS` with `Groß`.
   Turkish `İ` and `ı` don't count as cases of `i`. Only the first clash is reported, with the first
   place that each spelling appears, going through the rocks, the grades and then the recovery.
 - Cells may be separated by commas, semicolons, tabs or bars, and the header decides which. Each row
-  needs as many cells as the header. A decimal mark is always a point.
-- A number may have a sign or an exponent, so `1e2` is 100 and `-0` is 0.
-- A recovered length is at most 20,000 m, like a depth, whatever its run's length.
-- A quote that seems to swallow a row is reported before any other mistake in the rows. There, any
-  number counts, even `-1` or `3.048`. A quote that's never closed is still refused as that.
+  needs as many cells as the header.
+- A decimal mark is always a point. A number may have a sign or an exponent, so `1e2` is 100 and `-0`
+  is 0. A recovered length is at most 20,000 m, like a depth, whatever its run's length.
+- To tell whether a quote swallows a row, each later line of its cell is cut at every separator with
+  no regard to quotes, and any number counts, even `-1` or `3.048`. That's reported before any other
+  mistake in the rows, though a quote that's never closed is refused as that. In a list, a cell that's
+  exactly a hole's name is never taken to swallow a row.
 - A file that isn't UTF-8 is refused with the first line that isn't. If a column that's read is
   missing or is there twice, the message names the column and not a line.
-- A rock type is named in the top row and wherever it changes. A long name is cut off with …, so two
-  may look alike, but a blank always means the same as above.
-- The list of rock types between the cursors is cut off with … where the screen ends.
-- The scale is never coarser than it takes to fit the whole hole, even after the terminal has grown.
-- Escape in a prompt puts back the value, and the cursor that was active.
 - A hole that's missing from a file opens with nothing measured in that strip.
-- Opening another hole keeps the criteria, and resets the cursors and the scale.
-- The composite's line takes a row from the strips, which can change the scale that fits the hole.
+- In a list, a second hole heading or a column with no heading is another column, and is refused.
+  Of two rows that overlap, the later line is named first.
+- The exit code is 1 for a file that's refused or no terminal, 2 for a wrong option, and 130 after
+  Ctrl-C.
+
+### The strips
+- Grades are shown to 3 decimals, rounded down. A grade that's typed has at most 3, like `--grade`.
+- Spreading a loss makes single centimeters show as lost at the finest scales, though their places
+  weren't measured. It can also leave a very short assay with no core, and so with no weight and no ore.
+- Any loss in a row shows as at least a sliver, however coarse the scale.
+- Where the recovery table says nothing, depths show as unlogged and not as lost, and an assay has no
+  weight.
+- A stretch ends where an assay or a drill run does, and never because of a rock type. Its outline
+  covers each row that it touches, so a coarse row's grade can include rock outside it. Its label
+  gives its sampled length and its grade.
+- A bar is yellow at or above the chosen grade, and blue below it. The strip's full width is a
+  round grade of at least three times the hole's mean, up to 100%.
+- A rock type is named in the top row and wherever it changes. A long name is cut off with …, so two
+  may look alike, but a blank always means the same as above. The list of rock types between the
+  cursors is cut off in the same way.
+- The scale is never coarser than it takes to fit the whole hole, even after the terminal has grown.
+  The composite's line takes a row from the strips, which can change the scale that fits.
+- Opening another hole keeps the criteria, and resets the cursors and the scale. Enter on a pick keeps
+  the scale if its hole is already open.
+- Escape in a prompt puts back the value, and the cursor that was active.
+
+### The page of picks
+- It gives its lost, unassayed and unlogged lengths even if they're 0. Rock types of the same length
+  go by the first pick that has them, and depths with no rock type come last.
+- A long name wraps. `x` and Enter do nothing while the chosen pick is off the screen.
+- `s`, `q` and `?` work there too. It opens, and a list can be saved, with no picks.
+
+### Saving
 - Each pick's or bag's mass is rounded down by itself, so the rows may add up to less than the
   composite, and a pick's bags to less than the pick.
 - A cut between two bags is where equal bags would put it, with its depth rounded down to the
   centimeter.
-- The warning at `q` goes by the picks alone. A list that was loaded and not changed counts as saved,
-  even if `--bag-length` would cut it another way, or the file has since changed or gone.
-- A save over a changed file is refused even if that holds just what the save would write.
-- The page of picks gives its lost, unassayed and unlogged lengths even if they're 0. Rock types of
-  the same length go by the first pick that has them, and depths with no rock type come last.
-- A long name wraps on the page. `x` and Enter do nothing while the chosen pick is off the screen.
-- `s`, `q` and `?` work on the page too. It opens, and a list can be saved, with no picks.
-- Enter on a pick keeps the scale if its hole is already open.
 - A typed file name may be any path. Spaces around it are dropped, and `~` means nothing special.
   Names are compared as they're spelled, so `./picks.csv` isn't `picks.csv`.
-- A saved list is UTF-8, with commas and LF. A hole's name is written exactly, even if a spreadsheet
-  would take it for a number or a formula.
-- In a list, a second hole heading or a column with no heading is another column, and is refused.
-  Of two rows that overlap, the later line is named first. A cell that's exactly a hole's name is
-  never taken to swallow a row.
-- The exit code is 1 for a file that's refused or no terminal, 2 for a wrong option, and 130 after
-  Ctrl-C.
+- A saved list is UTF-8, with commas and LF. A hole's name is shown and saved exactly as it's written,
+  even if a spreadsheet would take it for a number or a formula.
